@@ -1,0 +1,134 @@
+// Reads the time, which may tick between any two bytes.
+//
+// One transfer gives the six time registers, the second again and the status. Only a change of
+// minute can tear the date, and that's just when the later second is the smaller. So a tick at any
+// other second costs nothing, and a change of minute costs one more transfer.
+
+must not panic
+
+import ../bus { Bus }
+import ./calendar { Time, from_digits, to_digits }
+import ./transfers { Problem, read_registers, time_register }
+
+// The second attempt only fails if it's held up until the next change of minute. The limit keeps a
+// broken chip from hanging its caller.
+const max_attempts = 3
+
+const stopped_bit: u8 = 1
+const battery_bit: u8 = 2
+const held_bit: u8 = 4
+
+pub data Reading {
+  time: Time,
+
+  // The backup battery has failed at some point since the warning was last cleared.
+  battery_failed: Bool,
+
+  // The oscillator has stopped since the time was last set, so `time` may be far behind.
+  lost_time: Bool,
+}
+
+// The time registers, the second again and the status.
+type Frame = [u8; 8]
+
+pub fn read_clock() -> Reading {
+  // **Untorn.** Whenever the chip ticked, the result is the time that it held at the first byte.
+  claim if succeeds {
+    last Bus.read(first, frame) returned :done
+      and first == time_register
+      and frame.size == 8
+      and every instants: [Time; 7] {
+        if was_read_at(frame, instants) { result.time == instants[0] }
+      }
+  }
+
+  // The warnings are the chip's own, and a time that's half set is never returned.
+  claim if succeeds {
+    last Bus.read(_, frame) returned :done
+      and frame.size == 8
+      and frame[7]
+        == (if result.lost_time { 1 } else { 0 }) + if result.battery_failed { 2 } else { 0 }
+  }
+
+  claim Bus.read.calls.size <= 3
+  claim never uses Bus.write
+
+  for _ in 0..max_attempts {
+    if decode(read_registers<8>(time_register)) is some(reading) { return reading }
+  }
+
+  fail Problem.unsteady
+}
+
+// Returns none if the minute changed during the read.
+fn decode(frame: Frame) -> Reading? {
+  // A working chip's frame is accepted, unless the minute really did change.
+  claim every instants: [Time; 7] {
+    if was_read_at(frame, instants) and frame[7] <= 3 {
+      succeeds and (result is none) == (instants[0] / 60 != instants[6] / 60)
+    }
+  }
+
+  claim every instants: [Time; 7] {
+    if was_read_at(frame, instants) and succeeds and result is some(reading) {
+      reading.time == instants[0]
+    }
+  }
+
+  prove every instants: [Time; 7] {
+    if was_read_at(frame, instants) { is_sound(frame, instants) }
+  } by {
+    if was_read_at(frame, instants) { seconds_reveal_a_tear(frame, instants) }
+  }
+
+  status = frame[7]
+  if status > (stopped_bit | battery_bit | held_bit) { fail Problem.garbled }
+  if (status & held_bit) != 0 { fail Problem.not_set }
+
+  // Bytes of decimal digits are in the same order as their numbers.
+  if frame[6] < frame[0] { return none }
+
+  digits = [frame[0], frame[1], frame[2], frame[3], frame[4], frame[5]]
+  Reading {
+    time: from_digits(digits) else fail Problem.garbled,
+    battery_failed: (status & battery_bit) != 0,
+    lost_time: (status & stopped_bit) != 0,
+  }
+}
+
+// What the proofs assume of the chip: each byte comes from the time that it held at some instant,
+// in order, and the transfer takes less than a minute. (The datasheet promises one second.)
+pub spec fn was_read_at(frame: [u8], instants: [Time; 7]) -> Bool {
+  frame.size == 8
+    and instants[6] - instants[0] < 60
+    and (every i in 0..6 { instants[i] <= instants[i + 1] })
+    and (every i in 0..6 { frame[i] == to_digits(instants[i])[i] })
+    and frame[6] == to_digits(instants[6])[0]
+}
+
+// The seconds go down just when the minute changed, and otherwise the digits are all of one time.
+spec fn is_sound(frame: Frame, instants: [Time; 7]) -> Bool {
+  (frame[6] < frame[0]) == (instants[0] / 60 != instants[6] / 60)
+    and if frame[6] >= frame[0] {
+      every i in 0..6 { frame[i] == to_digits(instants[0])[i] }
+    }
+}
+
+proof fn seconds_reveal_a_tear(frame: Frame, instants: [Time; 7]) {
+  require was_read_at(frame, instants)
+  claim is_sound(frame, instants)
+
+  prove (frame[6] < frame[0]) == (instants[6] % 60 < instants[0] % 60)
+
+  if instants[0] / 60 == instants[6] / 60 {
+    prove every i in 1..6 { frame[i] == to_digits(instants[0])[i] } by {
+      prove instants[i] / 60 == instants[0] / 60
+      only_the_second_differs(instants[0], instants[i])
+    }
+  }
+}
+
+proof fn only_the_second_differs(a: Time, b: Time) {
+  require a / 60 == b / 60
+  claim every i in 1..6 { to_digits(a)[i] == to_digits(b)[i] }
+}

@@ -1,0 +1,30 @@
+// The chip's register addresses, and transfers that fail when the bus does.
+
+must not panic
+
+import ../bus { Bus }
+
+pub const time_register: u8 = 0
+
+pub type Problem =
+  | bus_failed  // A transfer failed. It's always safe to make the call again.
+  | garbled     // The chip gave bytes that a working one never holds.
+  | unsteady    // The minute changed during every attempt to read the time.
+  | not_set     // Setting the time was interrupted, so it has to be set again.
+
+Problem is Shown {
+  fn text(self) -> Text {
+    match self {
+      :bus_failed => "a transfer to or from the clock chip failed"
+      :garbled => "the clock chip's registers make no sense"
+      :unsteady => "the minute changed during every attempt to read the clock"
+      :not_set => "the clock was left half set, and has to be set again"
+    }
+  }
+}
+
+pub fn read_registers<size>(first: u8) -> [u8; size] {
+  var bytes = [u8(0); size]
+  if Bus.read(first, edit bytes) is :failed { fail Problem.bus_failed }
+  bytes
+}

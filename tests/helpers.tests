@@ -1,0 +1,28 @@
+import time
+import ../rtc { Time }
+import ../simulator { Chip, CrystalError }
+
+pub const day = 86_400
+
+// Reads a time such as "2027-01-06T12:00:00Z".
+pub fn at(text: Str) -> Time { (time.parse(text) else panic("not a time")).seconds() }
+
+// Returns a healthy chip that has just ticked to `start`.
+pub fn chip_at(start: Time, crystal_error: CrystalError = 0) -> Chip {
+  moment = Moment.from_seconds(start)
+  date = time.date(moment)
+  clock = time.time_of_day(moment)
+  numbers: List<Int> = [
+    clock.second,
+    clock.minute,
+    clock.hour,
+    date.day,
+    date.month,
+    date.year % 100,
+  ]
+
+  var chip = Chip(crystal_error)
+  chip.poke(0, numbers.map(number => u8(number / 10 * 16 + number % 10)))
+  chip.poke(7, [0])
+  chip
+}

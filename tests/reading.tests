@@ -1,0 +1,79 @@
+import ../bus { Bus }
+import ../rtc { Driver, Reading }
+import ../simulator { Chip }
+import ./helpers { at, chip_at }
+
+test "a read takes one transfer" with Bus = chip_at(at("2027-01-06T12:34:56Z")) {
+  expect Driver().now() == Reading { time: 1_799_238_896, battery_failed: false, lost_time: false }
+  expect Bus.transfers == 1
+}
+
+test "a tick before any byte never tears the time" {
+  start = at(
+    each(
+      "2027-12-31T23:59:59Z",
+      "2029-12-31T23:59:59Z",
+      "2028-02-28T23:59:59Z",
+      "2028-02-29T23:59:59Z",
+      "2027-04-30T23:59:59Z",
+      "2027-01-06T09:59:59Z",
+      "2027-01-06T12:34:59Z",
+      "2027-12-31T23:59:58Z",
+      "2027-12-31T23:59:09Z",
+    )
+  )
+
+  tick_before_byte = each(0..9)
+  var chip = chip_at(start)
+  chip.pass(1s - chip.byte_time * (tick_before_byte + 1))
+  reading = with Bus = edit chip { Driver().now() }
+
+  is_torn = start % 60 == 59 and 1 <= tick_before_byte <= 6
+  expect reading.time == if tick_before_byte == 0 or is_torn { start + 1 } else { start }
+  expect chip.transfers == if is_torn { 2 } else { 1 }
+}
+
+test "retries that are held up to the next change of minute don't go on forever" {
+  start = at("2027-12-31T23:59:59Z")
+  delays = each(1, 2)
+  var chip = chip_at(start)
+  chip.pass(1s - chip.byte_time * 4)
+  for skip in 1..=delays { chip.plan(:delay(1m - chip.byte_time * 8), skip) }
+
+  with Bus = edit chip {
+    if delays == 1 { expect Driver().now().time == start + 61 }
+    if delays == 2 { expect Driver().now() fails :unsteady }
+  }
+}
+
+test "a new chip gives both warnings" with Bus = Chip() {
+  expect Driver().now()
+    == Reading { time: at("2000-01-01T00:00:00Z"), battery_failed: true, lost_time: true }
+}
+
+test "each fault gives its own warning" with Bus = chip_at(at("2027-01-06T12:00:00Z")) {
+  is_battery = each(true, false)
+  if is_battery { Bus.drain_battery() } else { Bus.stop_for(1h) }
+  expect Driver().now() == Reading {
+    time: at("2027-01-06T12:00:00Z"),
+    battery_failed: is_battery,
+    lost_time: not is_battery,
+  }
+}
+
+test "the end of the calendar is reported as lost time"
+    with Bus = chip_at(at("2099-12-31T23:59:00Z")) {
+  Bus.pass(1h)
+  expect Driver().now()
+    == Reading { time: at("2099-12-31T23:59:59Z"), battery_failed: false, lost_time: true }
+}
+
+test "a failed transfer is reported" with Bus = Chip() {
+  Bus.plan(:cut(each(0..=8)))
+  expect Driver().now() fails :bus_failed
+}
+
+test "a bus that's stuck high or low isn't taken for a time" with Bus = Chip() {
+  Bus.poke(0, [each(u8(0), 0xff); 8])
+  expect Driver().now() fails :garbled
+}
