@@ -24,3 +24,16 @@ pub fn Driver.new() -> Driver { Driver {} }
 // Returns a time that the chip held during the call. It takes one transfer, or two if the minute
 // changes during the first.
 pub fn Driver.now(self) -> Reading fails Problem uses bus.Bus { clock.read_clock() }
+
+// Sets the time, which ends the `lost_time` warning. It works whatever state the chip is in.
+pub fn Driver.set_time(edit self, time: Time) fails Problem uses bus.Bus {
+  clock.hold()
+  clock.clear_stopped_flag()
+  clock.write_time(time)
+  clock.release()
+}
+
+// Ends the `battery_failed` warning, as nothing else does. Call it once a new battery is in.
+pub fn Driver.clear_battery_warning(edit self) fails Problem uses bus.Bus {
+  clock.clear_battery_flag()
+}

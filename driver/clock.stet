@@ -1,4 +1,4 @@
-// Reads the time, which may tick between any two bytes.
+// Reads and writes the time, which may tick between any two bytes.
 //
 // One transfer gives the six time registers, the second again and the status. Only a change of
 // minute can tear the date, and that's just when the later second is the smaller. So a tick at any
@@ -8,7 +8,9 @@ must not panic
 
 import ../bus { Bus }
 import ./calendar { Time, from_digits, to_digits }
-import ./transfers { Problem, read_registers, time_register }
+import ./transfers {
+  Problem, hold_register, read_registers, status_register, time_register, write_registers,
+}
 
 // The second attempt only fails if it's held up until the next change of minute. The limit keeps a
 // broken chip from hanging its caller.
@@ -95,6 +97,19 @@ fn decode(frame: Frame) -> Reading? {
     lost_time: (status & stopped_bit) != 0,
   }
 }
+
+// Holds the time still, so that it can be written. The hold also marks a change as unfinished: if
+// the change is cut short, the chip stays held, and nothing trusts its time until it's set again.
+pub fn hold() { write_registers(hold_register, [1]) }
+
+pub fn release() { write_registers(hold_register, [0]) }
+
+// Only call this during a hold.
+pub fn write_time(time: Time) { write_registers(time_register, to_digits(time)) }
+
+pub fn clear_stopped_flag() { write_registers(status_register, [stopped_bit]) }
+
+pub fn clear_battery_flag() { write_registers(status_register, [battery_bit]) }
 
 // What the proofs assume of the chip: each byte comes from the time that it held at some instant,
 // in order, and the transfer takes less than a minute. (The datasheet promises one second.)

@@ -5,6 +5,8 @@ must not panic
 import ../bus { Bus }
 
 pub const time_register: u8 = 0
+pub const status_register: u8 = 7
+pub const hold_register: u8 = 8
 
 pub type Problem =
   | bus_failed  // A transfer failed. It's always safe to make the call again.
@@ -27,4 +29,8 @@ pub fn read_registers<size>(first: u8) -> [u8; size] {
   var bytes = [u8(0); size]
   if Bus.read(first, edit bytes) is :failed { fail Problem.bus_failed }
   bytes
+}
+
+pub fn write_registers(first: u8, bytes: [u8]) {
+  if Bus.write(first, bytes) is :failed { fail Problem.bus_failed }
 }
