@@ -1,0 +1,64 @@
+// Keeps a small value in the chip's memory, so that a write that's cut short leaves the old one.
+//
+// A record has two slots, each a value and then a mark. The first slot is current while the marks
+// are equal, and otherwise the second is. A save writes the spare slot in one transfer, whose last
+// byte is the mark that makes it current. A new chip's record is all zeros.
+
+must not panic
+
+import ./transfers { read_registers, write_registers }
+
+pub type Address = u8 where 16 <= it < 64
+
+// It's unique because a second save would write over the current slot.
+pub unique type Record<size> { address: Address, memory: [u8; 2 * size + 2] } where size <= 23
+
+pub fn Record.load<size>(address: Address) -> Record<size> {
+  require size <= 23
+
+  Record { address, memory: read_registers<2 * size + 2>(address) }
+}
+
+pub fn Record.value<size>(self) -> [u8; size] { current_value<size>(@memory) }
+
+pub fn Record.save<size>(take self, value: [u8; size]) {
+  (offset, slot) = plan_save<size>(@memory, value)
+  write_registers(@address + u8(offset), slot)
+}
+
+fn current_value<size>(memory: [u8; 2 * size + 2]) -> [u8; size] {
+  offset = if memory[size] == memory[2 * size + 1] { 0 } else { size + 1 }
+  var value = [u8(0); size]
+  value.copy_from(memory[offset..offset + size])
+  value
+}
+
+// Returns where the spare slot starts, and what to write there.
+fn plan_save<size>(memory: [u8; 2 * size + 2], value: [u8; size]) -> (Size, [u8; size + 1]) {
+  first_mark = memory[size]
+  second_mark = memory[2 * size + 1]
+  (offset, mark) = if first_mark == second_mark {
+    (size + 1, first_mark ^ 1)
+  } else {
+    (0, second_mark)
+  }
+
+  var slot = [mark; size + 1]
+  slot[..size].copy_from(value)
+  (offset, slot)
+}
+
+// This is only here for its claim. It returns what a record holds once a save has stored its first
+// `stored` bytes.
+pub fn value_after_save<size>(
+  take memory: [u8; 2 * size + 2],
+  value: [u8; size],
+  stored: Size,
+) -> [u8; size] {
+  require stored <= size + 1
+  claim result == if stored == size + 1 { value } else { current_value<size>(old memory) }
+
+  (offset, slot) = plan_save<size>(memory, value)
+  memory[offset..offset + stored].copy_from(slot[..stored])
+  current_value<size>(memory)
+}
