@@ -4,6 +4,7 @@ pub module
 
 must not panic
 
+import ./driver/alarms
 import ./driver/calendar
 import ./driver/clock
 import ./driver/transfers
@@ -14,12 +15,13 @@ import ./bus
 pub type Time = calendar.Time
 
 pub type Reading = clock.Reading
+pub type AlarmState = alarms.AlarmState
 pub type Problem = transfers.Problem
 
-// Make one for each chip, whenever the program starts.
-pub unique type Driver {}
+// Make one for each chip when the program starts. What has to outlive the program is in the chip.
+pub unique type Driver { alarm: alarms.Alarm }
 
-pub fn Driver.new() -> Driver { Driver {} }
+pub fn Driver.new() -> Driver { Driver { alarm: alarms.Alarm() } }
 
 // Returns a time that the chip held during the call. It takes one transfer, or two if the minute
 // changes during the first.
@@ -30,6 +32,7 @@ pub fn Driver.set_time(edit self, time: Time) fails Problem uses bus.Bus {
   clock.hold()
   clock.clear_stopped_flag()
   clock.write_time(time)
+  alarms.wake_if_due(time)
   clock.release()
 }
 
@@ -37,3 +40,12 @@ pub fn Driver.set_time(edit self, time: Time) fails Problem uses bus.Bus {
 pub fn Driver.clear_battery_warning(edit self) fails Problem uses bus.Bus {
   clock.clear_battery_flag()
 }
+
+// Sets the alarm, in place of any other. If its time has passed, the wake line comes on at once.
+pub fn Driver.set_alarm(edit self, at: Time) fails Problem uses bus.Bus { @alarm.set(at) }
+
+pub fn Driver.cancel_alarm(edit self) fails Problem uses bus.Bus { @alarm.cancel() }
+
+// Fires the alarm if it's due, and otherwise arms the chip to wake the product again. Call it
+// whenever the wake line is on. Extra calls do no harm, so a product that stays on can just poll.
+pub fn Driver.poll_alarm(edit self) -> AlarmState fails Problem uses bus.Bus { @alarm.poll() }

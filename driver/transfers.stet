@@ -7,9 +7,13 @@ import ../bus { Bus }
 pub const time_register: u8 = 0
 pub const status_register: u8 = 7
 pub const hold_register: u8 = 8
+pub const wake_register: u8 = 10
+
+// Where the driver's records are in the chip's memory.
+pub const alarm_record: u8 = 16
 
 pub type Problem =
-  | bus_failed  // A transfer failed. It's always safe to make the call again.
+  | bus_failed  // A transfer failed. The call may have taken effect, and is safe to repeat.
   | garbled     // The chip gave bytes that a working one never holds.
   | unsteady    // The minute changed during every attempt to read the time.
   | not_set     // Setting the time was interrupted, so it has to be set again.

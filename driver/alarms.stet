@@ -1,0 +1,112 @@
+// Reaches a distant alarm with hardware that only compares the time of day, and only rings once.
+//
+// The alarm's date is kept in the chip's memory, so it outlives the program. The hardware is armed
+// for the alarm's time of day, and again after each ring, until the date comes. A ring is only a
+// reason to look: the time alone decides whether the alarm fires.
+//
+// The wake line is forced on before anything changes, and is only let go once the hardware is armed
+// or there's no alarm. So wherever a call is cut short, the product isn't left asleep.
+
+must not panic
+
+import ./calendar { Time, to_digits }
+import ./clock { read_clock }
+import ./records { Record }
+import ./transfers { Problem, alarm_record, read_registers, wake_register, write_registers }
+
+pub type AlarmState =
+  | idle           // There's no alarm.
+  | waiting(Time)  // The alarm for this time hasn't fired yet.
+  | fired(Time)    // The alarm for this time fires now, and won't be reported again.
+
+pub unique type Alarm {
+  // An alarm that we tried to erase, in order to fire it. A write that fails may still have got
+  // through, and then this is the only copy.
+  unreported: Time? = none,
+}
+
+pub fn Alarm.new() -> Alarm { Alarm {} }
+
+pub fn Alarm.set(edit self, at: Time) {
+  record = load()
+  force_wake_line()
+  save(record, at)
+  @unreported = none
+  arm(at)
+}
+
+pub fn Alarm.cancel(edit self) {
+  @unreported = none
+  save(load(), none)
+  turn_off()
+}
+
+pub fn Alarm.poll(edit self) -> AlarmState {
+  // This is read before the time. If it's armed now and the alarm isn't due later, it will ring.
+  hardware = read_registers<5>(wake_register)
+  record = load()
+  stored = stored_time(record)
+  at = stored else @unreported else {
+    if hardware != off { turn_off() }
+    return :idle
+  }
+
+  if read_clock().time < at {
+    if stored is none {
+      @set(at)  // The time was set back before an erased alarm could be reported.
+    } else if hardware != armed_for(at, is_forced: false) {
+      arm(at)
+    }
+
+    return :waiting(at)
+  }
+
+  // Erasing comes before reporting, so that no restart can make the alarm fire again.
+  @unreported = at
+  save(record, none)
+  @unreported = none
+
+  // The alarm is gone from the chip, so it has to be reported now. If this fails, the wake line
+  // stays on, and the next poll turns it off.
+  turn_off() catch _ {}
+  :fired(at)
+}
+
+// Call this when the time is about to jump to `time`. The hardware only notices ticks, so it would
+// miss an alarm that's jumped over.
+pub fn wake_if_due(time: Time) {
+  if 0 < load().value().load_le32(0) <= time { force_wake_line() }
+}
+
+// The record holds the alarm's time, or 0 if there's none.
+fn load() -> Record<4> { Record<4>.load(alarm_record) }
+
+fn save(take record: Record<4>, at: Time?) { record.save(u32(at else 0).le_bytes()) }
+
+fn stored_time(record: Record<4>) -> Time? {
+  seconds = record.value().load_le32(0)
+  if seconds == 0 { none } else { Time.of(seconds) else fail Problem.garbled }
+}
+
+// The wake register, the alarm time and the alarm state.
+type Hardware = [u8; 5]
+
+const off: Hardware = [0; 5]
+
+fn armed_for(at: Time, is_forced: Bool) -> Hardware {
+  digits = to_digits(at)
+  [if is_forced { 1 } else { 0 }, digits[0], digits[1], digits[2], 1]
+}
+
+fn arm(at: Time) {
+  write_registers(wake_register, armed_for(at, is_forced: true))
+
+  // If the time came before the hardware was armed, it wouldn't ring for another day.
+  if read_clock().time < at { release_wake_line() }
+}
+
+fn turn_off() { write_registers(wake_register, off) }
+
+fn force_wake_line() { write_registers(wake_register, [1]) }
+
+fn release_wake_line() { write_registers(wake_register, [0]) }

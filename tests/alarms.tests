@@ -1,0 +1,142 @@
+import ../bus { Bus }
+import ../rtc { Driver, Time }
+import ../simulator { Chip }
+import ./helpers { chip_at, day }
+
+const start: Time = 1_830_297_000  // 2027-12-31 23:50:00
+
+data Firing { alarm: Time, time: Time }
+
+// Acts as a product that's off until the chip wakes it, and so starts afresh each time.
+fn sleep_through_alarms(edit chip: Chip) -> List<Firing> {
+  var firings = List<Firing>()
+  while chip.sleep_until_woken() {
+    with Bus = edit chip {
+      var driver = Driver()
+      if driver.poll_alarm() is :fired(alarm) {
+        firings.push(Firing { alarm, time: driver.now().time })
+      }
+    }
+  }
+
+  firings
+}
+
+test "an alarm fires once, on its second, however far off it is" {
+  alarm = start + each(0, 1, 600, day - 1, day, day + 1, 60 * day + 600, 1500 * day + 7)
+  var chip = chip_at(start)
+  with Bus = edit chip { Driver().set_alarm(alarm) }
+  expect sleep_through_alarms(edit chip) == [Firing { alarm, time: alarm }]
+}
+
+test "a distant alarm wakes the product once a day" with Bus = chip_at(start) {
+  alarm = start + 3 * day + 5
+  Driver().set_alarm(alarm)
+  for days in 0..=3 {
+    expect not Bus.is_wake_line_on() and Bus.sleep_until_woken()
+    expect Bus.elapsed == 24h * days + 5s
+    expect Driver().poll_alarm() == if days < 3 { :waiting(alarm) } else { :fired(alarm) }
+  }
+
+  expect Driver().poll_alarm() == :idle and not Bus.sleep_until_woken()
+}
+
+test "a poll with nothing to do writes nothing" with Bus = chip_at(start) {
+  var driver = Driver()
+  if each(true, false) { driver.set_alarm(start + 10) }
+  writes = Bus.write.calls.size
+  _ = driver.poll_alarm()
+  expect Bus.write.calls.size == writes
+}
+
+test "an alarm that comes due while it's being set isn't missed" {
+  var chip = chip_at(start)
+  chip.pass(1s - chip.byte_time * each(1..=35))
+  with Bus = edit chip { Driver().set_alarm(start + 1) }
+  expect sleep_through_alarms(edit chip) == [Firing { alarm: start + 1, time: start + 1 }]
+}
+
+test "an alarm that's overdue fires once" with Bus = chip_at(start) {
+  var driver = Driver()
+  driver.set_alarm(start + each(-day, 2 * day))
+  Bus.pass(24h * 30)
+  expect Bus.is_wake_line_on() and driver.poll_alarm() is :fired(_)
+  expect driver.poll_alarm() == :idle
+}
+
+test "the last second of the calendar can have an alarm" {
+  last: Time = 4_102_444_799
+  var chip = chip_at(last - 2 * day)
+  with Bus = edit chip { Driver().set_alarm(last) }
+  chip.pass(each(0s, 72h))
+  expect sleep_through_alarms(edit chip) == [Firing { alarm: last, time: last }]
+}
+
+test "an alarm can be replaced or canceled" with Bus = chip_at(start) {
+  var driver = Driver()
+  driver.set_alarm(start)
+  driver.set_alarm(start + 9)
+  expect driver.poll_alarm() == :waiting(start + 9) and not Bus.is_wake_line_on()
+  driver.cancel_alarm()
+  expect not Bus.sleep_until_woken() and driver.poll_alarm() == :idle
+}
+
+test "an alarm follows the time when that's set" {
+  alarm = start + day
+  new_time = each(start - 3 * day, alarm - 1, alarm, alarm + 1, alarm + 9 * day)
+  var chip = chip_at(start), driver = Driver()
+  with Bus = edit chip {
+    driver.set_alarm(alarm)
+    driver.set_time(new_time)
+  }
+
+  expect sleep_through_alarms(edit chip) == [Firing { alarm, time: max(alarm, new_time) }]
+}
+
+test "a time that's half set doesn't fire the alarm" with Bus = chip_at(start) {
+  var driver = Driver()
+  driver.set_alarm(start + 60)
+  Bus.plan(:cut(3), skip: 2)  // This leaves the old date with a later time of day.
+  expect driver.set_time(start - 9 * day + 300) fails :bus_failed
+  expect driver.poll_alarm() fails :not_set
+}
+
+test "a replacement that's cut short leaves one of the two alarms, on time" {
+  (first, second) = each((start + 2 * day, start + 500), (start + 500, start + 2 * day))
+  var chip = chip_at(start)
+  with Bus = edit chip { Driver().set_alarm(first) }
+  chip.plan(:cut(each(0..=5)), skip: each(0..6))
+  with Bus = edit chip { expect Driver().set_alarm(second) fails :bus_failed }
+
+  firings = sleep_through_alarms(edit chip)
+  expect [first, second].any(alarm => firings == [Firing { alarm, time: alarm }])
+}
+
+test "a bus failure neither loses nor repeats an alarm" with Bus = chip_at(start) {
+  var driver = Driver(), fired = 0
+  driver.set_alarm(start + day + 5)
+  Bus.plan(:cut(each(0..=5)), skip: each(0..11))
+  while Bus.sleep_until_woken() {
+    if (driver.poll_alarm() catch :bus_failed { :idle }) is :fired(_) { fired += 1 }
+  }
+
+  expect fired == 1 and Bus.elapsed < 24h + 6s
+  expect driver.poll_alarm() == :idle
+}
+
+test "an erased alarm waits again if the time is set back" with Bus = chip_at(start) {
+  var driver = Driver()
+  driver.set_alarm(start)
+  Bus.plan(:cut(5), skip: 3)
+  expect driver.poll_alarm() fails :bus_failed
+  driver.set_time(start - 60)
+  expect driver.poll_alarm() == :waiting(start) and Driver().poll_alarm() == :waiting(start)
+}
+
+test "an alarm that makes no sense is reported, and can be canceled" with Bus = chip_at(start) {
+  var driver = Driver()
+  Bus.poke(16, [0xff; 10])
+  expect driver.poll_alarm() fails :garbled
+  driver.cancel_alarm()
+  expect driver.poll_alarm() == :idle
+}
