@@ -28,6 +28,8 @@ pub unique type Alarm {
 pub fn Alarm.new() -> Alarm { Alarm {} }
 
 pub fn Alarm.set(edit self, at: Time) {
+  claim before save(_, _) { force_wake_line returned _ }
+
   record = load()
   force_wake_line()
   save(record, at)
@@ -37,11 +39,31 @@ pub fn Alarm.set(edit self, at: Time) {
 
 pub fn Alarm.cancel(edit self) {
   @unreported = none
-  save(load(), none)
+  erase(load())
   turn_off()
 }
 
 pub fn Alarm.poll(edit self) -> AlarmState {
+  // **Never early,** and never kept waiting once it's due.
+  claim if succeeds and result is :fired(at) { last read_clock returned now and now.time >= at }
+  claim if succeeds and result is :waiting(at) {
+    any read_clock() returned now { now.time < at }
+  }
+
+  // The result is about the alarm that's stored, or else the one that's unreported.
+  claim if succeeds {
+    last stored_time returned stored and match result {
+      :idle => stored is none and old @unreported is none
+      :waiting(at) | :fired(at) => at == (stored else old @unreported)
+    }
+  }
+
+  // **Once.** An alarm that fires has been erased and forgotten. One that may have been erased
+  // without firing is remembered.
+  claim if succeeds and result is :fired(_) { erase returned _ and @unreported is none }
+  claim if succeeds and result is not :fired(_) { erase never called }
+  claim if fails and erase called { @unreported is not none }
+
   // This is read before the time. If it's armed now and the alarm isn't due later, it will ring.
   hardware = read_registers<5>(wake_register)
   record = load()
@@ -63,7 +85,7 @@ pub fn Alarm.poll(edit self) -> AlarmState {
 
   // Erasing comes before reporting, so that no restart can make the alarm fire again.
   @unreported = at
-  save(record, none)
+  erase(record)
   @unreported = none
 
   // The alarm is gone from the chip, so it has to be reported now. If this fails, the wake line
@@ -81,7 +103,9 @@ pub fn wake_if_due(time: Time) {
 // The record holds the alarm's time, or 0 if there's none.
 fn load() -> Record<4> { Record<4>.load(alarm_record) }
 
-fn save(take record: Record<4>, at: Time?) { record.save(u32(at else 0).le_bytes()) }
+fn save(take record: Record<4>, at: Time) { record.save(u32(at).le_bytes()) }
+
+fn erase(take record: Record<4>) { record.save([0; 4]) }
 
 fn stored_time(record: Record<4>) -> Time? {
   seconds = record.value().load_le32(0)
@@ -99,6 +123,10 @@ fn armed_for(at: Time, is_forced: Bool) -> Hardware {
 }
 
 fn arm(at: Time) {
+  // The wake line is only let go if the alarm still wasn't due after the hardware was armed.
+  claim before read_clock() { write_registers returned _ }
+  claim before release_wake_line() { last read_clock returned now and now.time < at }
+
   write_registers(wake_register, armed_for(at, is_forced: true))
 
   // If the time came before the hardware was armed, it wouldn't ring for another day.
