@@ -1,0 +1,134 @@
+// Estimates the crystal's drift from corrections. Nothing here touches the chip.
+//
+// Both clocks only give whole seconds, so a measurement can be out by two, however long it is. A
+// run therefore adds up corrections until it spans four days. A correction moves the chip by whole
+// seconds and keeps its fraction, so the rounding errors inside a run cancel out.
+
+must not panic
+
+import ./calendar { Time }
+
+// Over four days, two seconds are less than 6 parts per million (ppm).
+const min_span = 4 * 86_400
+
+// Crystals age, so the past never counts for more than a year, which also averages the seasons.
+const max_weight = 365 * 86_400
+
+const max_crystal_ppm = 200
+const rounding_seconds = 2
+
+// Parts per billion by which the untrimmed crystal is fast. The range is that of a crystal, plus
+// the rounding error of the shortest run.
+pub type DriftPpb = Int where -206_000 <= it <= 206_000
+
+// The number of seconds of measurement that an estimate rests on.
+pub type Weight = Int where min_span <= it <= max_weight
+
+pub data Estimate { ppb: DriftPpb, weight: Weight }
+
+// A stretch in which the oscillator has run without a break, under one trim. The chip was right at
+// `since`, and corrections have taken `gained` seconds off it since then.
+pub data Run { since: Time, gained: i8 = 0 }
+
+pub data Knowledge { estimate: Estimate? = none, run: Run? = none }
+
+// What a correction taught the driver. All but `measuring` start a new measurement.
+pub type Lesson =
+  | started      // There was no earlier correction to compare with.
+  | lost_time    // The clock had stopped, so its error says nothing about drift.
+  | implausible  // No crystal drifts that far, so one of the corrections must have been wrong.
+  | measuring    // The error was counted, but the measurement is still too short to use.
+  | learned      // The estimate of the drift was updated.
+
+// Takes in a correction. `chip_time` is none if the clock has stopped since it was last set.
+pub fn learn(known: Knowledge, chip_time: Time?, reference: Time) -> (Knowledge, Lesson) {
+  // **A stop teaches nothing,** now or later, since the run that it's in is dropped.
+  claim if chip_time is none {
+    result.0 == Knowledge { estimate: known.estimate, run: Run { since: reference } }
+  }
+
+  claim if result.1 is not :learned { result.0.estimate == known.estimate }
+  claim if result.1 is not :measuring { result.0.run == Run { since: reference } }
+
+  restarted = Knowledge { ..known, run: Run { since: reference } }
+  time = chip_time else return (restarted, :lost_time)
+  run = known.run else return (restarted, :started)
+
+  span = reference - run.since
+  gained = run.gained + (time - reference)
+  crystal_micros = gained * 1_000_000 - trim_for(known.estimate) * span
+  if span < 0 or crystal_micros.abs() > max_crystal_ppm * span + rounding_seconds * 1_000_000 {
+    return (restarted, :implausible)
+  }
+
+  if span < min_span {
+    return (Knowledge { ..known, run: Run { ..run, gained: i8(gained) } }, :measuring)
+  }
+
+  estimate = average(known.estimate, crystal_micros * 1000 / span, span)
+  (Knowledge { ..restarted, estimate }, :learned)
+}
+
+// Weighs a new measurement against the old ones by how long they took.
+fn average(estimate: Estimate?, ppb: DriftPpb, span: Int) -> Estimate {
+  require min_span <= span <= 1 << 32
+  claim if estimate is some(past) {
+    min(past.ppb, ppb) <= result.ppb <= max(past.ppb, ppb)
+  } else {
+    result.ppb == ppb
+  }
+
+  past = estimate else return Estimate { ppb, weight: min(span, max_weight) }
+  weight = past.weight + span
+  Estimate { ppb: (past.ppb * past.weight + ppb * span) / weight, weight: min(weight, max_weight) }
+}
+
+// Returns the trim that cancels the drift, in ppm, or as much of it as the register can.
+pub fn trim_for(estimate: Estimate?) -> i8 {
+  claim if estimate is some(known) {
+    every other: i8 {
+      (known.ppb + result * 1000).abs() <= (known.ppb + other * 1000).abs()
+    }
+  }
+
+  ppb = estimate?.ppb else return 0
+  i8((500 - ppb).floor_div(1000).clamp(-128, 127))
+}
+
+// **The estimate is close.** Suppose that the crystal is steadily `true_ppb` fast, and that
+// rounding puts the run's total out by at most two seconds. Then the correction is used, and never
+// takes the estimate more than 6 ppm from the truth.
+pub proof fn estimate_stays_close(
+  estimate: Estimate?,
+  run: Run,
+  chip_time: Time,
+  reference: Time,
+  true_ppb: Int,
+) {
+  require -200_000 <= true_ppb <= 200_000 and run.since <= reference
+  require if estimate is some(past) { (past.ppb - true_ppb).abs() <= 6000 }
+  require (
+    (run.gained + chip_time - reference) * 1_000_000_000
+      - (true_ppb + trim_for(estimate) * 1000) * (reference - run.since)
+  ).abs() <= 2_000_000_000
+
+  claim learn(Knowledge { estimate, run }, chip_time, reference).1
+    == if reference - run.since < 4 * 86_400 { :measuring } else { :learned }
+
+  claim if reference - run.since >= 4 * 86_400 {
+    learn(Knowledge { estimate, run }, chip_time, reference).0.estimate is some(new)
+      and (new.ppb - true_ppb).abs() <= 6000
+  }
+
+  spec span = reference - run.since
+  spec micros = (run.gained + chip_time - reference) * 1_000_000 - trim_for(estimate) * span
+  if span >= min_span {
+    prove (true_ppb - 5999) * span <= micros * 1000 <= (true_ppb + 5999) * span
+    quotient_is_between(micros * 1000, span, true_ppb - 5999, true_ppb + 5999)
+  }
+}
+
+proof fn quotient_is_between(total: Int, span: Int, low: Int, high: Int) {
+  require span > 0 and low * span <= total <= high * span
+  claim low <= total / span <= high
+}
