@@ -7,6 +7,8 @@ must not panic
 import ./driver/alarms
 import ./driver/calendar
 import ./driver/clock
+import ./driver/corrections
+import ./driver/drift
 import ./driver/transfers
 import ./bus
 
@@ -16,6 +18,8 @@ pub type Time = calendar.Time
 
 pub type Reading = clock.Reading
 pub type AlarmState = alarms.AlarmState
+pub type Correction = corrections.Correction
+pub type Lesson = drift.Lesson
 pub type Problem = transfers.Problem
 
 // Make one for each chip when the program starts. What has to outlive the program is in the chip.
@@ -27,13 +31,16 @@ pub fn Driver.new() -> Driver { Driver { alarm: alarms.Alarm() } }
 // changes during the first.
 pub fn Driver.now(self) -> Reading fails Problem uses bus.Bus { clock.read_clock() }
 
-// Sets the time, which ends the `lost_time` warning. It works whatever state the chip is in.
+// Sets the time from a source that's right to the second, such as NTP or GPS, and learns from how
+// far the chip was out. Once corrections span four days, it trims the chip to cancel its drift.
+pub fn Driver.correct(edit self, reference: Time) -> Correction fails Problem uses bus.Bus {
+  corrections.correct(reference)
+}
+
+// Sets the time from a rough source, such as a person, and learns nothing from it. It works
+// whatever state the chip is in.
 pub fn Driver.set_time(edit self, time: Time) fails Problem uses bus.Bus {
-  clock.hold()
-  clock.clear_stopped_flag()
-  clock.write_time(time)
-  alarms.wake_if_due(time)
-  clock.release()
+  corrections.set_time(time)
 }
 
 // Ends the `battery_failed` warning, as nothing else does. Call it once a new battery is in.

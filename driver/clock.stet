@@ -104,6 +104,11 @@ pub fn hold() { write_registers(hold_register, [1]) }
 
 pub fn release() { write_registers(hold_register, [0]) }
 
+// Only call this during a hold, when the digits can't tear.
+pub fn read_held_time() -> Time {
+  from_digits(read_registers<6>(time_register)) else fail Problem.garbled
+}
+
 // Only call this during a hold.
 pub fn write_time(time: Time) { write_registers(time_register, to_digits(time)) }
 

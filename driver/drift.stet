@@ -32,9 +32,9 @@ pub data Run { since: Time, gained: i8 = 0 }
 
 pub data Knowledge { estimate: Estimate? = none, run: Run? = none }
 
-// What a correction taught the driver. All but `measuring` start a new measurement.
+// What a correction taught the driver.
 pub type Lesson =
-  | started      // There was no earlier correction to compare with.
+  | started      // There was nothing to compare with, so a measurement starts now.
   | lost_time    // The clock had stopped, so its error says nothing about drift.
   | implausible  // No crystal drifts that far, so one of the corrections must have been wrong.
   | measuring    // The error was counted, but the measurement is still too short to use.
@@ -44,14 +44,18 @@ pub type Lesson =
 pub fn learn(known: Knowledge, chip_time: Time?, reference: Time) -> (Knowledge, Lesson) {
   // **A stop teaches nothing,** now or later, since the run that it's in is dropped.
   claim if chip_time is none {
-    result.0 == Knowledge { estimate: known.estimate, run: Run { since: reference } }
+    result == (Knowledge { estimate: known.estimate, run: none }, :lost_time)
   }
 
   claim if result.1 is not :learned { result.0.estimate == known.estimate }
-  claim if result.1 is not :measuring { result.0.run == Run { since: reference } }
+  claim if result.1 is :started | :implausible | :learned {
+    result.0.run == Run { since: reference }
+  }
+
+  // No run starts here, since the stop may have gone on after the reference was taken.
+  time = chip_time else return (Knowledge { ..known, run: none }, :lost_time)
 
   restarted = Knowledge { ..known, run: Run { since: reference } }
-  time = chip_time else return (restarted, :lost_time)
   run = known.run else return (restarted, :started)
 
   span = reference - run.since

@@ -7,10 +7,12 @@ import ../bus { Bus }
 pub const time_register: u8 = 0
 pub const status_register: u8 = 7
 pub const hold_register: u8 = 8
+pub const trim_register: u8 = 9
 pub const wake_register: u8 = 10
 
 // Where the driver's records are in the chip's memory.
 pub const alarm_record: u8 = 16
+pub const drift_record: u8 = 26
 
 pub type Problem =
   | bus_failed  // A transfer failed. The call may have taken effect, and is safe to repeat.

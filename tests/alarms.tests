@@ -81,13 +81,13 @@ test "an alarm can be replaced or canceled" with Bus = chip_at(start) {
   expect not Bus.sleep_until_woken() and driver.poll_alarm() == :idle
 }
 
-test "an alarm follows the time when that's set" {
+test "an alarm follows the time when that's set or corrected" {
   alarm = start + day
   new_time = each(start - 3 * day, alarm - 1, alarm, alarm + 1, alarm + 9 * day)
   var chip = chip_at(start), driver = Driver()
   with Bus = edit chip {
     driver.set_alarm(alarm)
-    driver.set_time(new_time)
+    if each(true, false) { driver.set_time(new_time) } else { _ = driver.correct(new_time) }
   }
 
   expect sleep_through_alarms(edit chip) == [Firing { alarm, time: max(alarm, new_time) }]
@@ -96,7 +96,7 @@ test "an alarm follows the time when that's set" {
 test "a time that's half set doesn't fire the alarm" with Bus = chip_at(start) {
   var driver = Driver()
   driver.set_alarm(start + 60)
-  Bus.plan(:cut(3), skip: 2)  // This leaves the old date with a later time of day.
+  Bus.plan(:cut(3), skip: 5)  // This leaves the old date with a later time of day.
   expect driver.set_time(start - 9 * day + 300) fails :bus_failed
   expect driver.poll_alarm() fails :not_set
 }

@@ -23,7 +23,7 @@ test "a tick at any point while the time is set does no harm" {
 test "a time that's half set is never returned" with Bus = chip_at(at("2027-01-06T12:00:00Z")) {
   var driver = Driver()
   wanted = at("2031-07-22T03:15:40Z")
-  Bus.plan(:cut(each(0..=6)), skip: each(0..5))
+  Bus.plan(:cut(each(0..=14)), skip: each(0..8))
   expect driver.set_time(wanted) fails :bus_failed
 
   time = some(driver.now().time) catch :not_set { none }
@@ -35,7 +35,7 @@ test "a time that's half set is never returned" with Bus = chip_at(at("2027-01-0
 
 test "ticks that are lost while the time is set are reported" with Bus = Chip() {
   var driver = Driver()
-  Bus.plan(:delay(5s), skip: each(2..5))
+  Bus.plan(:delay(5s), skip: each(3..8))
   driver.set_time(at("2027-01-06T12:00:00Z"))
   expect driver.now().lost_time
 }

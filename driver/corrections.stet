@@ -1,0 +1,106 @@
+// Changes the chip's time, and keeps the trim and the record of its drift in step with that.
+//
+// Each change is made inside one hold. If it's cut short, the chip stays held, and the next
+// correction treats that like a stopped oscillator. So no run is measured across half a change.
+
+must not panic
+
+import ./alarms
+import ./calendar { Time, last_time }
+import ./clock { Reading, clear_stopped_flag, hold, read_clock, release }
+import ./drift { DriftPpb, Estimate, Knowledge, Lesson, Run, Weight, learn, trim_for }
+import ./records { Record }
+import ./transfers { Problem, drift_record, trim_register, write_registers }
+
+pub data Correction {
+  // How many seconds fast the chip was. It's none if the chip had stopped.
+  error: Int?,
+
+  lesson: Lesson,
+
+  // Parts per billion by which the untrimmed crystal is fast, once that's been measured.
+  drift_ppb: Int?,
+}
+
+pub fn set_time(time: Time) {
+  record = Record<13>.load(drift_record)
+  known = decode(record.value())
+  hold()
+  clear_stopped_flag()
+  finish_change(record, Knowledge { ..known, run: none }, time)
+}
+
+pub fn correct(reference: Time) -> Correction {
+  // The time comes first, since that's when the reference was right.
+  chip_time = unbroken_time()
+  record = Record<13>.load(drift_record)
+  (known, lesson) = learn(decode(record.value()), chip_time, reference)
+  error = chip_time.map(time => time - reference)
+
+  if error != 0 or lesson is not :measuring {
+    hold()
+    time = if chip_time is some(earlier) {
+      // Ticks since the first read are kept, or the next correction would take them for drift.
+      ticks = clock.read_held_time() - earlier
+      if ticks < 0 { fail Problem.garbled }
+      min(reference + ticks, last_time)  // The chip itself stops there.
+    } else {
+      // The flag is only cleared once it's been seen, so that a stop during this call isn't hidden.
+      clear_stopped_flag()
+      reference
+    }
+
+    finish_change(record, known, time)
+  }
+
+  Correction { error, lesson, drift_ppb: known.estimate?.ppb }
+}
+
+// Returns the chip's time, or none if it has stopped since that was set.
+fn unbroken_time() -> Time? {
+  reading = read_clock() catch :not_set { return none }
+  if reading.lost_time { none } else { reading.time }
+}
+
+fn finish_change(take record: Record<13>, known: Knowledge, time: Time) {
+  record.save(encode(known))
+  write_registers(trim_register, [u8.wrap(trim_for(known.estimate))])
+  clock.write_time(time)
+  alarms.wake_if_due(time)
+  release()
+}
+
+// The record has the estimate's ppb and weight, and then the run's start and gain. A weight or a
+// start of 0 stands for none.
+fn encode(known: Knowledge) -> [u8; 13] {
+  claim decode(result) == known
+
+  var bytes = [u8(0); 13]
+  if known.estimate is some(estimate) {
+    bytes.store_le32(0, u32.wrap(estimate.ppb))
+    bytes.store_le32(4, u32(estimate.weight))
+  }
+
+  if known.run is some(run) {
+    bytes.store_le32(8, u32(run.since))
+    bytes[12] = u8.wrap(run.gained)
+  }
+
+  bytes
+}
+
+// A part that's out of range counts as none too. It can be learned again, whereas refusing it would
+// leave no way to set the clock.
+fn decode(bytes: [u8; 13]) -> Knowledge {
+  Knowledge {
+    estimate: decode_estimate(bytes),
+    run: Time.of(bytes.load_le32(8)).map(since => Run { since, gained: i8.wrap(bytes[12]) }),
+  }
+}
+
+fn decode_estimate(bytes: [u8; 13]) -> Estimate? {
+  Estimate {
+    ppb: try DriftPpb.of(i32.wrap(bytes.load_le32(0))),
+    weight: try Weight.of(bytes.load_le32(4)),
+  }
+}

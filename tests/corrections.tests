@@ -1,0 +1,140 @@
+import ../bus { Bus }
+import ../rtc { Correction, Driver, Time }
+import ../simulator { Chip, CrystalError }
+import ./helpers { chip_at, day }
+
+const start: Time = 1_800_000_000
+
+fn true_time(chip: Chip) -> Time { start + chip.elapsed.seconds() }
+
+// Each call has a new driver, so whatever is learned has to be kept in the chip.
+fn correct_after(edit chip: Chip, wait: Duration) -> Correction {
+  chip.pass(wait)
+  reference = true_time(chip)
+  with Bus = edit chip { Driver().correct(reference) }
+}
+
+fn chip_error(edit chip: Chip) -> Int {
+  reading = with Bus = edit chip { Driver().now() }
+  reading.time - true_time(chip)
+}
+
+fn is_near(correction: Correction, ppb: Int, within: Int) -> Bool {
+  correction.drift_ppb is some(estimate) and (estimate - ppb).abs() <= within
+}
+
+// Returns a chip that's part of the way through a measurement.
+fn measuring_chip(crystal_error: CrystalError) -> Chip {
+  var chip = chip_at(start, crystal_error)
+  expect correct_after(edit chip, 0s).lesson == :started
+  expect correct_after(edit chip, 48h).lesson == :measuring
+  chip
+}
+
+test "a month's drift is learned and trimmed away" {
+  ppb = each(-127_000, -35_400, 0, 800, 20_000, 128_000)
+  var chip = Chip(ppb)
+  expect correct_after(edit chip, 0s)
+    == Correction { error: none, lesson: :lost_time, drift_ppb: none }
+  expect correct_after(edit chip, 1h).lesson == :started
+
+  correction = correct_after(edit chip, 24h * 30)
+  expect correction.lesson == :learned and is_near(correction, ppb, 800)
+  expect correction.error is some(error) and (error - ppb * 30 * day / 1_000_000_000).abs() <= 1
+
+  chip.pass(24h * 30)
+  expect chip_error(edit chip).abs() <= 3
+}
+
+test "a crystal beyond the trim's reach gets all the trim there is" {
+  (ppb, trim) = each((200_000, -128), (-200_000, 127))
+  var chip = measuring_chip(ppb)
+  for _ in 0..3 { expect is_near(correct_after(edit chip, 24h * 30), ppb, 800) }
+  expect i8.wrap(chip.peek(9)) == trim
+}
+
+// Each of these corrections rounds to a whole second, and many have a tick in the middle.
+test "frequent corrections over a slow bus don't bias the estimate" {
+  ppb = each(-40_000, 0, 15_000)
+  var chip = chip_at(start, ppb)
+  var latest = Correction { error: none, lesson: :started, drift_ppb: none }
+  chip.byte_time = 5ms
+  while chip.elapsed < 24h * 13 {
+    latest = correct_after(edit chip, 1h + 137ms)
+    expect latest.lesson is :started | :measuring | :learned
+  }
+
+  expect is_near(latest, ppb, 2000)
+}
+
+test "a correction that finds the chip right writes nothing" {
+  var chip = measuring_chip(0)
+  transfers = chip.transfers
+  expect correct_after(edit chip, 1h)
+    == Correction { error: 0, lesson: :measuring, drift_ppb: none }
+  expect chip.transfers == transfers + 2
+}
+
+// Twenty seconds is small enough to pass for drift.
+test "a stop isn't taken for drift, even if the time is set before the next correction" {
+  var chip = measuring_chip(10_000)
+  chip.stop_for(20s)
+  is_set = each(true, false)
+  if is_set {
+    behind = true_time(chip) - 20
+    with Bus = edit chip { Driver().set_time(behind) }
+  }
+
+  correction = correct_after(edit chip, 24h * 5)
+  expect correction.drift_ppb is none
+  expect correction.lesson == if is_set { :started } else { :lost_time }
+  _ = correct_after(edit chip, 1h)
+  expect is_near(correct_after(edit chip, 24h * 10), 10_000, 2400)
+}
+
+test "a stop at any point in a correction isn't taken for drift" {
+  var chip = measuring_chip(10_000)
+  if each(true, false) { chip.stop_for(1s) }
+  chip.plan(:stop(20s), skip: each(0..9))
+  _ = correct_after(edit chip, 24h)
+  correction = correct_after(edit chip, 24h * 5)
+  expect correction.drift_ppb is none or is_near(correction, 10_000, 6000)
+}
+
+test "a stop keeps what was learned before it" {
+  var chip = measuring_chip(30_000)
+  learned = correct_after(edit chip, 24h * 20).drift_ppb
+  chip.stop_for(24h * 400)
+  expect correct_after(edit chip, 0s).drift_ppb == learned and learned is not none
+  expect i8.wrap(chip.peek(9)) == -30 and chip_error(edit chip).abs() <= 1
+}
+
+test "a correction that's cut short anywhere doesn't spoil the estimate" {
+  var chip = measuring_chip(60_000)
+  if each(true, false) { chip.stop_for(20s) }
+  chip.pass(24h * 3)
+  chip.plan(:cut(each(0, 1, 3, 13, 14)), skip: each(0..9))
+  reference = true_time(chip)
+  with Bus = edit chip { expect Driver().correct(reference) fails :bus_failed }
+
+  for _ in 0..2 { _ = correct_after(edit chip, 10s) }
+  expect is_near(correct_after(edit chip, 24h * 10), 60_000, 2400)
+  expect chip_error(edit chip).abs() <= 1
+}
+
+test "a wrong correction sets the time but teaches nothing" {
+  var chip = measuring_chip(0)
+  chip.pass(24h * 10)
+  wrong = true_time(chip) + 3600
+  expect (with Bus = edit chip { Driver().correct(wrong) })
+    == Correction { error: -3600, lesson: :implausible, drift_ppb: none }
+  expect correct_after(edit chip, 24h * 10)
+    == Correction { error: 3600, lesson: :implausible, drift_ppb: none }
+}
+
+test "a record that makes no sense is learned again" {
+  var chip = chip_at(start, 20_000)
+  chip.poke(26, [0xff; 28])
+  expect correct_after(edit chip, 0s) == Correction { error: 0, lesson: :started, drift_ppb: none }
+  expect is_near(correct_after(edit chip, 24h * 30), 20_000, 800)
+}
