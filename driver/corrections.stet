@@ -23,6 +23,11 @@ pub data Correction {
 }
 
 pub fn set_time(time: Time) {
+  // The evidence of a stop is only cleared inside a hold, which only ends once the run is dropped.
+  claim before clear_stopped_flag() { hold returned _ }
+  claim before encode(known) { known.run is none }
+  claim before release() { encode returned _ and Record<13>.save returned _ }
+
   record = Record<13>.load(drift_record)
   known = decode(record.value())
   hold()
@@ -31,6 +36,18 @@ pub fn set_time(time: Time) {
 }
 
 pub fn correct(reference: Time) -> Correction {
+  // **A stop is never measured.** Only a time that the chip vouches for is learned from.
+  claim before learn(_, chip_time, _) {
+    if chip_time is some(time) {
+      last read_clock returned reading and reading.time == time and not reading.lost_time
+    }
+  }
+
+  // The evidence of a stop is only cleared inside a hold, which only ends once the run is dropped.
+  claim before clear_stopped_flag() { hold returned _ and encode never called }
+  claim before encode(known) { not clear_stopped_flag called or known.run is none }
+  claim before release() { encode returned _ and Record<13>.save returned _ }
+
   // The time comes first, since that's when the reference was right.
   chip_time = unbroken_time()
   record = Record<13>.load(drift_record)

@@ -1,0 +1,43 @@
+// This file is only here for its proofs, and the package's users can't import it.
+import ./bus { Bus }
+import ./driver/records
+import ./rtc { Driver, Time }
+
+// Every call that the driver offers, apart from `clear_battery_warning`.
+pub type Call = now | correct(Time) | set_time(Time) | set_alarm(Time) | cancel_alarm | poll_alarm
+
+pub fn make_call(edit driver: Driver, call: Call) {
+  // **The battery warning stays.** No write has a 1 for bit 1 of the status, which is register 7.
+  claim before Bus.write(first, bytes) {
+    if first <= 7 < first + bytes.size { (bytes[7 - first] & 2) == 0 }
+  }
+
+  // The time registers are only written once a hold has begun.
+  claim before Bus.write(first, _) {
+    if first <= 5 { Bus.write(8, [1]) returned :done }
+  }
+
+  claim terminates
+
+  match call {
+    :now => _ = driver.now()
+    :correct(reference) => _ = driver.correct(reference)
+    :set_time(time) => driver.set_time(time)
+    :set_alarm(at) => driver.set_alarm(at)
+    :cancel_alarm => driver.cancel_alarm()
+    :poll_alarm => _ = driver.poll_alarm()
+  }
+}
+
+// A generic claim is proved for the sizes that it's called with. These are the two records'.
+pub fn cut_alarm_save(memory: [u8; 10], value: [u8; 4], stored: Size) -> [u8; 4] {
+  require stored <= 5
+
+  records.value_after_save<4>(memory, value, stored)
+}
+
+pub fn cut_drift_save(memory: [u8; 28], value: [u8; 13], stored: Size) -> [u8; 13] {
+  require stored <= 14
+
+  records.value_after_save<13>(memory, value, stored)
+}
