@@ -1,0 +1,205 @@
+// Runs the driver through a product's life, with mishaps at any transfer, and checks each rule in
+// NOTES.md against a model that's written from those rules.
+import random
+import tasks
+import ../bus { Bus }
+import ../rtc { AlarmState, Driver, Time }
+import ../simulator { Chip, CrystalError }
+import ./helpers { at, chip_at, day }
+
+const start: Time = 1_830_297_590  // 2027-12-31 23:59:50
+
+type Call = now | correct | set_time | set_alarm | cancel_alarm | poll_alarm | clear_warning
+
+type Event =
+  | call
+  | poll
+  | wait
+  | wait_for_tick
+  | sleep
+  | restart
+  | stop
+  | drain_battery
+  | lose_all_power
+
+type World {
+  chip: Chip,
+  driver: Driver = Driver(),
+  rng: random.Rng,
+
+  // A call that fails may or may not take effect, so the model keeps each value that's possible.
+  alarms: List<Time?> = [none],
+  battery_warnings: List<Bool> = [false],
+
+  did_poll_fail: Bool = false,
+  are_references_right: Bool = true,
+}
+
+// The time in the chip's registers, by std's calendar. It's none while the chip is held.
+fn held_time(chip: Chip) -> Time? {
+  if chip.peek(8) == 1 { return none }
+  d = List.filled_by(6, register => chip.peek(u8(register)).hex(2))
+  at("20{d[5]}-{d[4]}-{d[3]}T{d[2]}:{d[1]}:{d[0]}Z")
+}
+
+fn World.pick<T: Copy + Owned>(edit self, choices: [T]) -> T { choices[@rng.below(choices.size)] }
+
+fn World.true_time(self) -> Time { start + @chip.elapsed.seconds() }
+
+fn World.step(edit self) {
+  match @pick(Event.all) {
+    :call => @call(@pick(Call.all))
+    :poll => @call(@pick([Call.poll_alarm, :poll_alarm, :correct, :set_alarm]))
+    :wait => @chip.pass(@pick([300ms, 1s, 59s, 5h, 24h, 100h, 700h]))
+    :wait_for_tick => @chip.pass(max(0s, @chip.until_tick() - @chip.byte_time * @rng.below(40)))
+    :sleep => _ = @chip.sleep_until_woken()
+    :restart => @restart()
+    :stop => if @rng.below(4) == 0 { @chip.stop_for(@pick([2s, 20s, 30h])) }
+    :drain_battery => if @rng.below(4) == 0 {
+      @chip.drain_battery()
+      @battery_warnings = [true]
+    }
+    :lose_all_power => if @rng.below(20) == 0 {
+      @restart()
+      @chip.lose_all_power()
+      @alarms = [none]
+      @battery_warnings = [true]
+    }
+  }
+
+  @check_wake_up()
+}
+
+fn World.restart(edit self) {
+  @driver = Driver()
+
+  // A poll that failed stands for a power cut as the alarm fired, which is the one way to lose it.
+  if @did_poll_fail { @alarms.push(none) }
+}
+
+fn World.call(edit self, call: Call) {
+  skip = @rng.below(9)
+  is_cut = @rng.below(3) == 0
+  if is_cut {
+    @chip.plan(:cut(@rng.below(16)), skip)
+  } else if @rng.below(4) == 0 {
+    @chip.plan(:stop(20s), skip)
+  } else if @rng.below(4) == 0 {
+    @chip.plan(:delay(@pick([1s, 20s, 60s])), skip)
+
+    // If the chip is read late, the reference is no longer right, and no driver could know.
+    if call is :correct and skip <= 1 { @are_references_right = false }
+  }
+
+  was_held = held_time(@chip) is none
+  @make_call(call) catch problem {
+    expect if problem is :not_set { was_held } else { problem is :bus_failed and is_cut }
+  }
+
+  @chip.forget_plans()
+}
+
+fn World.make_call(edit self, call: Call) {
+  before = held_time(@chip)
+
+  // After a loss of power the chip has no yesterday, so its first day is avoided.
+  base = max(before else start, at("2000-01-02T00:00:00Z"))
+  nearby: Time = base + @pick([-day, 0, 1, 2, 60, day - 1, day, day + 1, 5 * day])
+  match call {
+    :now => {
+      reading = with Bus = edit @chip { @driver.now() }
+      expect before is some(earliest)
+        and held_time(@chip) is some(latest)
+        and earliest <= reading.time <= latest
+      expect @battery_warnings.has(reading.battery_failed)
+    }
+    :correct => {
+      reference = @true_time()
+      correction = with Bus = edit @chip { @driver.correct(reference) }
+      if correction.drift_ppb is some(ppb) and @are_references_right {
+        expect (ppb - @chip.crystal_error).abs() <= 6000
+      }
+    }
+    :set_time => with Bus = edit @chip { @driver.set_time(nearby) }
+    :set_alarm => {
+      @alarms.push(nearby)
+      with Bus = edit @chip { @driver.set_alarm(nearby) }
+      @alarms = [nearby]
+      @did_poll_fail = false
+    }
+    :cancel_alarm => {
+      @alarms.push(none)
+      with Bus = edit @chip { @driver.cancel_alarm() }
+      @alarms = [none]
+    }
+    :poll_alarm => {
+      @did_poll_fail = true
+      state = with Bus = edit @chip { @driver.poll_alarm() }
+      @did_poll_fail = false
+      @check_poll(state, before)
+    }
+    :clear_warning => {
+      @battery_warnings.push(false)
+      with Bus = edit @chip { @driver.clear_battery_warning() }
+      @battery_warnings = [false]
+    }
+  }
+}
+
+fn World.check_poll(edit self, state: AlarmState, before: Time?) {
+  match state {
+    :idle => {
+      expect @alarms.has(none) and not @chip.is_wake_line_on()
+      @alarms = [none]
+    }
+    :waiting(alarm) => {
+      expect @alarms.has(alarm) and before is some(time) and time < alarm
+      @alarms = [alarm]
+    }
+    :fired(alarm) => {
+      expect @alarms.has(alarm) and held_time(@chip) is some(time) and time >= alarm
+      @alarms = [none]
+    }
+  }
+}
+
+// If the product went to sleep now, it would be woken no later than its alarm.
+fn World.check_wake_up(self) {
+  if @alarms.has(none) or held_time(@chip) is none or @chip.is_wake_line_on() { return }
+  var sleeper = copy @chip
+  expect sleeper.sleep_until_woken()
+  expect held_time(sleeper) is some(woken)
+    and @alarms.any(alarm => alarm is some(time) and woken <= time)
+}
+
+test "every rule holds through a product's life" (seed: u64, crystal_error: CrystalError) {
+  var world = World { chip: chip_at(start, crystal_error), rng: random.new(seed) }
+  for _ in 0..300 { world.step() }
+}
+
+shared type SharedChip { chip: Chip }
+
+SharedChip is Bus {
+  fn read(edit self, first: u8, edit bytes: [u8]) -> Bus.read {
+    with Bus = edit @chip { Bus.read(first, edit bytes) }
+  }
+
+  fn write(edit self, first: u8, bytes: [u8]) -> Bus.write {
+    with Bus = edit @chip { Bus.write(first, bytes) }
+  }
+}
+
+// A call never waits, so tasks can't get between its transfers.
+test "of several tasks that poll together, just one fires the alarm"
+    with Bus = SharedChip { chip: chip_at(start) } {
+  Driver().set_alarm(start)
+  simulate(only: [], () => {
+    states = tasks.map([1, 2, 3], _ => {
+      _ = tasks.sleep(1s)
+      Driver().poll_alarm()
+    })
+
+    expect states.count(state => state == :fired(start)) == 1
+    expect states.count(state => state == :idle) == 2
+  })
+}
