@@ -72,6 +72,13 @@ test "the last second of the calendar can have an alarm" {
   expect sleep_through_alarms(edit chip) == [Firing { alarm: last, time: last }]
 }
 
+test "an alarm reaches from one end of the calendar to the other" {
+  last: Time = 4_102_444_799
+  var chip = Chip()
+  with Bus = edit chip { Driver().set_alarm(last) }
+  expect sleep_through_alarms(edit chip) == [Firing { alarm: last, time: last }]
+}
+
 test "an alarm can be replaced or canceled" with Bus = chip_at(start) {
   var driver = Driver()
   driver.set_alarm(start)
