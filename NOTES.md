@@ -18,3 +18,24 @@
 4. If my product sleeps until the chip wakes it, it isn't left asleep past its alarm.
 5. Time spent with a stopped oscillator is never used to estimate drift.
 6. If the backup battery ever failed, I'm warned until I clear the warning.
+
+## Other rules
+- `lost_time` lasts until the time is set or corrected. The time is still returned meanwhile, and
+  alarms go by it, so they're late by the length of the stop.
+- If setting the time is cut short, the clock stands still, and so does its alarm. `now`, `set_alarm`
+  and a poll of a pending alarm fail with `not_set` until the time is set again.
+- A call that fails may have taken effect. A `set_alarm` that fails leaves the old alarm or the new.
+- An alarm whose time has passed, or that the time is set past, fires at the next poll.
+- A distant alarm wakes the product once a day, at the alarm's time of day.
+- If the battery dies while the product is off, the alarm, the trim and the learned drift go with the
+  time. The two warnings are the only sign of that.
+- Drift is only learned from corrections that span four days or more, however many come in between.
+- A stop, a `set_time` or an error beyond 200 ppm plus two seconds ends the measurement in progress,
+  and keeps the estimate. After a stop or a `set_time`, the next correction of a running clock starts
+  a new one. A new chip counts as stopped.
+- Past measurements count for at most a year against a new one.
+- The trim reaches from -128 to 127 ppm. A crystal beyond that gets all there is.
+- A correction keeps the chip's fraction of a second, so the chip can be up to a second out after it.
+- A drift record that makes no sense is learned again. An alarm that makes none fails with `garbled`
+  until it's set or canceled.
+- A chip has one `Driver` at a time. Only that one remembers an alarm that a failed poll erased.
