@@ -47,14 +47,15 @@ they survive a restart. demo/main.stet is a longer example: `stet build demo/mai
 ## What's proved
 - A time that's returned is the one that the chip held at the first byte of the last read, wherever
   ticks fall, if that read took under a minute. Its warnings are the chip's flags, and a half-set time
-  is refused. A working chip's bytes are only turned down if the minute changed while they were read.
+  is refused. Otherwise a working chip's bytes are only turned down if the minute changed meanwhile.
 - Seconds and digits convert back and forth exactly, and no other digits are accepted.
 - An alarm only fires after a read that shows its time has come, and after it's been erased from the
   chip. A poll only says that it's waiting if a read showed an earlier time.
-- A save to the chip's memory that's cut at any byte leaves the old value, and a whole one the new.
+- The bytes that a save plans to write to the chip's memory leave the old value if they're cut short
+  anywhere, and otherwise the new one.
 - A correction that finds the clock stopped leaves the estimate alone, and drops the measurement in
-  progress. The driver only clears the chip's *stopped* flag inside a hold, and saves that there's no
-  measurement before it releases the hold.
+  progress. Setting or correcting the time only clears the chip's *stopped* flag inside a hold, and
+  then saves that there's no measurement before it releases the hold.
 - If the crystal is steady and each measurement is out by at most two seconds, the estimate is within
   6 ppm. The trim that's chosen is the one that best cancels the estimate.
 - Only `clear_battery_warning` clears the battery flag.
@@ -65,6 +66,7 @@ These are tested on the simulated chip, with ticks, stops, delays and failures a
 no real hardware to try.
 - That the steps above add up, over many calls and restarts, to an alarm that fires exactly once and
   an estimate that no stop gets into. NOTES.md has the one instant in which a power cut loses an alarm.
+- That the alarm and the drift are saved at the right addresses, and the alarm reads back as it was set.
 - That a sleeping product is woken by its alarm's time.
 - That setting the time stores the right time and trim, and keeps measurements within two seconds.
 - That the calendar agrees with std's, on every day of the century.

@@ -9,6 +9,7 @@
 
 must not panic
 
+import ../bus { Bus }
 import ./calendar { Time, to_digits }
 import ./clock { read_clock }
 import ./records { Record }
@@ -105,7 +106,11 @@ fn load() -> Record<4> { Record<4>.load(alarm_record) }
 
 fn save(take record: Record<4>, at: Time) { record.save(u32(at).le_bytes()) }
 
-fn erase(take record: Record<4>) { record.save([0; 4]) }
+fn erase(take record: Record<4>) {
+  claim if succeeds { last Bus.write(_, slot) returned :done and slot.le32(0) == 0 }
+
+  record.save([0; 4])
+}
 
 fn stored_time(record: Record<4>) -> Time? {
   seconds = record.value().load_le32(0)

@@ -25,8 +25,8 @@ pub data Correction {
 pub fn set_time(time: Time) {
   // The evidence of a stop is only cleared inside a hold, which only ends once the run is dropped.
   claim before clear_stopped_flag() { hold returned _ }
-  claim before encode(known) { known.run is none }
-  claim before release() { encode returned _ and Record<13>.save returned _ }
+  claim before save(_, value) { decode(value).run is none }
+  claim before release() { save returned _ }
 
   record = Record<13>.load(drift_record)
   known = decode(record.value())
@@ -44,9 +44,12 @@ pub fn correct(reference: Time) -> Correction {
   }
 
   // The evidence of a stop is only cleared inside a hold, which only ends once the run is dropped.
-  claim before clear_stopped_flag() { hold returned _ and encode never called }
-  claim before encode(known) { not clear_stopped_flag called or known.run is none }
-  claim before release() { encode returned _ and Record<13>.save returned _ }
+  claim before clear_stopped_flag() { hold returned _ and save never called }
+  claim before save(_, value) { not clear_stopped_flag called or decode(value).run is none }
+  claim before release() { save returned _ }
+
+  // What's saved is what was learned.
+  claim before save(_, value) { last learn returned learned and decode(value) == learned.0 }
 
   // The time comes first, since that's when the reference was right.
   chip_time = unbroken_time()
@@ -80,12 +83,15 @@ fn unbroken_time() -> Time? {
 }
 
 fn finish_change(take record: Record<13>, known: Knowledge, time: Time) {
-  record.save(encode(known))
+  save(record, encode(known))
   write_registers(trim_register, [u8.wrap(trim_for(known.estimate))])
   clock.write_time(time)
   alarms.wake_if_due(time)
   release()
 }
+
+// The claims above name this function, since they can't read a generic method's arguments.
+fn save(take record: Record<13>, value: [u8; 13]) { record.save(value) }
 
 // The record has the estimate's ppb and weight, and then the run's start and gain. A weight or a
 // start of 0 stands for none.
