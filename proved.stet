@@ -17,8 +17,6 @@ pub fn make_call(edit driver: Driver, call: Call) {
     if first <= 5 { Bus.write(8, [1]) returned :done }
   }
 
-  claim terminates
-
   match call {
     :now => _ = driver.now()
     :correct(reference) => _ = driver.correct(reference)
@@ -27,6 +25,14 @@ pub fn make_call(edit driver: Driver, call: Call) {
     :cancel_alarm => driver.cancel_alarm()
     :poll_alarm => _ = driver.poll_alarm()
   }
+}
+
+// Makes any call at all, with none for `clear_battery_warning`.
+pub fn finish_call(edit driver: Driver, call: Call?) {
+  claim never panics
+  claim terminates
+
+  if call is some(other) { make_call(edit driver, other) } else { driver.clear_battery_warning() }
 }
 
 // A generic claim is proved for the sizes that it's called with. These are the two records'.

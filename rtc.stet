@@ -2,7 +2,9 @@
 
 pub module
 
-must not panic
+// The stronger `must not panic` would bind the caller's bus too, so proved.stet claims that
+// instead.
+must only panic explicitly
 
 import ./driver/alarms
 import ./driver/calendar

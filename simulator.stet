@@ -79,6 +79,8 @@ pub fn Chip.pass(edit self, duration: Duration) {
 
 // Lets true time pass with the oscillator stopped.
 pub fn Chip.stop_for(edit self, duration: Duration) {
+  require duration >= 0s
+
   was_oscillating = replace(edit @is_oscillating, false)
   @pass(duration)
   @is_oscillating = was_oscillating

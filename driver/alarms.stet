@@ -7,8 +7,6 @@
 // The wake line is forced on before anything changes, and is only let go once the hardware is armed
 // or there's no alarm. So wherever a call is cut short, the product isn't left asleep.
 
-must not panic
-
 import ../bus { Bus }
 import ./calendar { Time, to_digits }
 import ./clock { read_clock }

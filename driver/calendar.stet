@@ -1,7 +1,5 @@
 // Converts between whole seconds and the decimal digits in the chip's time registers.
 
-must not panic
-
 pub const first_time = 946_684_800   // 2000-01-01 00:00:00
 pub const last_time = 4_102_444_799  // 2099-12-31 23:59:59
 

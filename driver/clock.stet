@@ -4,8 +4,6 @@
 // minute can tear the date, and that's just when the later second is the smaller. So a tick at any
 // other second costs nothing, and a change of minute costs one more transfer.
 
-must not panic
-
 import ../bus { Bus }
 import ./calendar { Time, from_digits, to_digits }
 import ./transfers {

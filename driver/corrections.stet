@@ -3,8 +3,6 @@
 // Each change is made inside one hold. If it's cut short, the chip stays held, and the next
 // correction treats that like a stopped oscillator. So no run is measured across half a change.
 
-must not panic
-
 import ./alarms
 import ./calendar { Time, last_time }
 import ./clock { Reading, clear_stopped_flag, hold, read_clock, release }

@@ -4,8 +4,6 @@
 // run therefore adds up corrections until it spans four days. A correction moves the chip by whole
 // seconds and keeps its fraction, so the rounding errors inside a run cancel out.
 
-must not panic
-
 import ./calendar { Time }
 
 // Over four days, two seconds are less than 6 parts per million (ppm).

@@ -4,8 +4,6 @@
 // are equal, and otherwise the second is. A save writes the spare slot in one transfer, whose last
 // byte is the mark that makes it current. A new chip's record is all zeros.
 
-must not panic
-
 import ./transfers { read_registers, write_registers }
 
 pub type Address = u8 where 16 <= it < 64

@@ -1,7 +1,5 @@
 // The chip's register addresses, and transfers that fail when the bus does.
 
-must not panic
-
 import ../bus { Bus }
 
 pub const time_register: u8 = 0
