@@ -136,11 +136,11 @@ proof fn seconds_reveal_a_tear(frame: Frame, instants: [Time; 7]) {
   require was_read_at(frame, instants)
   claim is_sound(frame, instants)
 
+  // In less than a minute, the second can only go down by passing 59.
   prove (frame[6] < frame[0]) == (instants[6] % 60 < instants[0] % 60)
 
   if instants[0] / 60 == instants[6] / 60 {
     prove every i in 1..6 { frame[i] == to_digits(instants[0])[i] } by {
-      prove instants[i] / 60 == instants[0] / 60
       only_the_second_differs(instants[0], instants[i])
     }
   }

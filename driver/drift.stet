@@ -126,11 +126,5 @@ pub proof fn estimate_stays_close(
   spec micros = (run.gained + chip_time - reference) * 1_000_000 - trim_for(estimate) * span
   if span >= min_span {
     prove (true_ppb - 5999) * span <= micros * 1000 <= (true_ppb + 5999) * span
-    quotient_is_between(micros * 1000, span, true_ppb - 5999, true_ppb + 5999)
   }
-}
-
-proof fn quotient_is_between(total: Int, span: Int, low: Int, high: Int) {
-  require span > 0 and low * span <= total <= high * span
-  claim low <= total / span <= high
 }
