@@ -26,6 +26,9 @@ pub fn set_time(time: Time) {
   claim before save(_, value) { decode(value).run is none }
   claim before release() { save returned _ }
 
+  // The estimate is kept.
+  claim before save(record, value) { decode(value).estimate == decode(record.value()).estimate }
+
   record = Record<13>.load(drift_record)
   known = decode(record.value())
   hold()

@@ -1,4 +1,5 @@
 import ../bus { Bus }
+import ../driver/calendar { first_time, last_time }
 import ../rtc { Correction, Driver, Time }
 import ../simulator { Chip, CrystalError }
 import ./helpers { chip_at, day }
@@ -107,6 +108,21 @@ test "a stop keeps what was learned before it" {
   chip.stop_for(24h * 400)
   expect correct_after(edit chip, 0s).drift_ppb == learned and learned is not none
   expect i8.wrap(chip.peek(9)) == -30 and chip_error(edit chip).abs() <= 1
+}
+
+test "setting the time keeps what was learned, even if it's cut short" {
+  var chip = measuring_chip(30_000)
+  learned = correct_after(edit chip, 24h * 20).drift_ppb
+  time = each(first_time, start - day, true_time(chip), start + 400 * day, last_time)
+  if each(true, false) {
+    chip.plan(:cut(each(0, 1, 13, 14)), skip: each(0..8))
+    with Bus = edit chip { expect Driver().set_time(time) fails :bus_failed }
+  } else {
+    with Bus = edit chip { Driver().set_time(time) }
+  }
+
+  expect i8.wrap(chip.peek(9)) == -30
+  expect correct_after(edit chip, 0s).drift_ppb == learned and learned is not none
 }
 
 test "a correction that's cut short anywhere doesn't spoil the estimate" {
