@@ -52,6 +52,15 @@ pub fn correct(reference: Time) -> Correction {
   // What's saved is what was learned.
   claim before save(_, value) { last learn returned learned and decode(value) == learned.0 }
 
+  // What's reported is what was learned, and that's saved unless the record already has it.
+  claim if succeeds {
+    any learn(known, _, _) returned learned {
+      result.lesson == learned.1
+        and result.drift_ppb == learned.0.estimate?.ppb
+        and (learned.0 == known or finish_change returned _)
+    }
+  }
+
   // The time comes first, since that's when the reference was right.
   chip_time = unbroken_time()
   record = Record<13>.load(drift_record)

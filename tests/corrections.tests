@@ -1,6 +1,6 @@
 import ../bus { Bus }
 import ../driver/calendar { first_time, last_time }
-import ../rtc { Correction, Driver, Time }
+import ../rtc { Correction, Driver, Lesson, Time }
 import ../simulator { Chip, CrystalError }
 import ./helpers { chip_at, day }
 
@@ -74,6 +74,27 @@ test "a correction that finds the chip right writes nothing" {
   expect correct_after(edit chip, 1h)
     == Correction { error: 0, lesson: :measuring, drift_ppb: none }
   expect chip.transfers == transfers + 2
+}
+
+test "a correction that finds the chip right still saves what it learns, and trims" {
+  var chip = measuring_chip(50_000)  // The correction after two days took 8 seconds off.
+  chip.crystal_error = 0
+  expect correct_after(edit chip, 24h * 8)
+    == Correction { error: 0, lesson: :learned, drift_ppb: 9259 }
+  expect i8.wrap(chip.peek(9)) == -9
+  expect correct_after(edit chip, 1h)
+    == Correction { error: 0, lesson: :measuring, drift_ppb: 9259 }
+}
+
+test "a correction that finds the chip right still replaces an implausible measurement" {
+  // Other code has set the chip back, to before the measurement began.
+  var chip = chip_at(start - day)
+  earlier = measuring_chip(0)
+  chip.poke(16, List.filled_by(48, offset => earlier.peek(u8(16 + offset))))
+  for lesson in [Lesson.implausible, :measuring] {
+    expect (with Bus = edit chip { Driver().correct(start - day) })
+      == Correction { error: 0, lesson, drift_ppb: none }
+  }
 }
 
 // Twenty seconds is small enough to pass for drift.
