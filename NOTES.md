@@ -18,6 +18,7 @@
 4. If my product sleeps until the chip wakes it, it isn't left asleep past its alarm.
 5. Time spent with a stopped oscillator is never used to estimate drift.
 6. If the backup battery ever failed, I'm warned until I clear the warning.
+7. With no alarm, nothing wakes my product. Setting the time only wakes it if that makes an alarm due.
 
 ## Other rules
 - `lost_time` lasts until the time is set or corrected. The time is still returned meanwhile, and
@@ -25,6 +26,8 @@
 - If setting the time is cut short, the clock stands still, and so does its alarm. `now`, `set_alarm`
   and a poll of a pending alarm fail with `not_set` until the time is set again.
 - A call that fails may have taken effect. A `set_alarm` that fails leaves the old alarm or the new.
+- If the bus fails during an alarm's call, or the product restarts, the chip may wake it needlessly,
+  until a poll gets through.
 - An alarm whose time has passed, or that the time is set past, fires at the next poll.
 - A distant alarm wakes the product once a day, at the alarm's time of day.
 - If the battery dies while the product is off, the alarm, the trim and the learned drift go with the

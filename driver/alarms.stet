@@ -96,6 +96,13 @@ pub fn Alarm.poll(edit self) -> AlarmState {
 // Call this when the time is about to jump to `time`. The hardware only notices ticks, so it would
 // miss an alarm that's jumped over.
 pub fn wake_if_due(time: Time) {
+  // A needless wake-up costs the product's battery.
+  claim before force_wake_line() {
+    any load() returned record {
+      record.value() != [0; 4] and record.value().load_le32(0) <= time
+    }
+  }
+
   if 0 < load().value().load_le32(0) <= time { force_wake_line() }
 }
 

@@ -6,6 +6,7 @@ import ./helpers { chip_at, day }
 const start: Time = 1_830_297_000  // 2027-12-31 23:50:00
 
 data Firing { alarm: Time, time: Time }
+type History = never_set | pending | canceled | fired
 
 // Acts as a product that's off until the chip wakes it, and so starts afresh each time.
 fn sleep_through_alarms(edit chip: Chip) -> List<Firing> {
@@ -98,6 +99,24 @@ test "an alarm follows the time when that's set or corrected" {
   }
 
   expect sleep_through_alarms(edit chip) == [Firing { alarm, time: max(alarm, new_time) }]
+}
+
+test "changing the time only turns the wake line on if that makes an alarm due" {
+  new_time = start + each(-day, 0, day - 1, day, 9 * day)
+  history = each(History.all)
+  var chip = chip_at(start), driver = Driver()
+  with Bus = edit chip {
+    if history is not :never_set {
+      driver.set_alarm(if history is :fired { start } else { start + day })
+    }
+
+    if history is :canceled { driver.cancel_alarm() }
+    if history is :fired { expect driver.poll_alarm() == :fired(start) }
+    if each(true, false) { driver.set_time(new_time) } else { _ = driver.correct(new_time) }
+  }
+
+  expect chip.is_wake_line_on() == (history is :pending and new_time >= start + day)
+  expect chip.sleep_until_woken() == (history is :pending)
 }
 
 test "a time that's half set doesn't fire the alarm" with Bus = chip_at(start) {

@@ -31,6 +31,9 @@ type World {
   alarms: List<Time?> = [none],
   battery_warnings: List<Bool> = [false],
 
+  // There's no alarm, and no call that failed can have left the hardware armed.
+  is_idle: Bool = true,
+
   did_poll_fail: Bool = false,
   are_references_right: Bool = true,
 }
@@ -63,11 +66,13 @@ fn World.step(edit self) {
       @restart()
       @chip.lose_all_power()
       @alarms = [none]
+      @is_idle = true
       @battery_warnings = [true]
     }
   }
 
   @check_wake_up()
+  @check_rest()
 }
 
 fn World.restart(edit self) {
@@ -123,6 +128,7 @@ fn World.make_call(edit self, call: Call) {
     :set_time => with Bus = edit @chip { @driver.set_time(nearby) }
     :set_alarm => {
       @alarms.push(nearby)
+      @is_idle = false
       with Bus = edit @chip { @driver.set_alarm(nearby) }
       @alarms = [nearby]
       @did_poll_fail = false
@@ -131,6 +137,7 @@ fn World.make_call(edit self, call: Call) {
       @alarms.push(none)
       with Bus = edit @chip { @driver.cancel_alarm() }
       @alarms = [none]
+      @is_idle = true
     }
     :poll_alarm => {
       @did_poll_fail = true
@@ -151,6 +158,7 @@ fn World.check_poll(edit self, state: AlarmState, before: Time?) {
     :idle => {
       expect @alarms.has(none) and not @chip.is_wake_line_on()
       @alarms = [none]
+      @is_idle = true
     }
     :waiting(alarm) => {
       expect @alarms.has(alarm) and before is some(time) and time < alarm
@@ -170,6 +178,12 @@ fn World.check_wake_up(self) {
   expect sleeper.sleep_until_woken()
   expect held_time(sleeper) is some(woken)
     and @alarms.any(alarm => alarm is some(time) and woken <= time)
+}
+
+// With no alarm, a product that went to sleep now would never be woken.
+fn World.check_rest(self) {
+  var sleeper = copy @chip
+  expect not @is_idle or not sleeper.sleep_until_woken()
 }
 
 test "every rule holds through a product's life" (seed: u64, crystal_error: CrystalError) {
