@@ -5,7 +5,7 @@ decimal registers, learns the crystal's drift and trims it away, and reaches ala
 
 ## Using it
 Add the package with `stet add DIR acme/rtc`. This program runs on the simulated chip. For a real one,
-provide the two operations of `Bus` (bus.stet) instead.
+provide the two operations of `Bus` (bus.stet) instead, within the limit below.
 
 ```stet
 import acme/rtc
@@ -43,6 +43,16 @@ fn main() {
 The counts are the usual ones. Check a time from outside with `rtc.Time.of(seconds)`. Every call can
 fail with a `Problem`, and can then be made again. The alarm and the drift are kept in the chip, so
 they survive a restart. demo/main.stet is a longer example: `stet build demo/main.stet -o tmp/demo`.
+
+## Providing a real bus
+**The operations of `Bus` may not wait.** The compiler refuses a provider that sleeps, runs a program
+such as `i2ctransfer`, reads a pipe or a file, or calls any operation that's declared with `within`.
+One that calls into firmware through a port with no `within` is accepted, and blocks its core until
+the transfer is over.
+
+A core only switches tasks at a wait, so this is what keeps its other tasks from getting between the
+transfers of a call. It doesn't keep other cores or programs out, and the driver has no lock. So use
+one `Driver` for a chip, from one core, and let nothing else write to the chip.
 
 ## What's proved
 - A time that's returned is the one that the chip held at the first byte of the last read, wherever

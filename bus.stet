@@ -4,6 +4,9 @@ pub module
 
 // Each operation is one transfer, of consecutive registers from `first` on. It returns once the
 // transfer is over. See DATASHEET.md.
+//
+// Neither has a `within`, so a provider may not wait. That's on purpose: if it could, another task
+// could get between the transfers of a call, and an alarm could fire twice.
 pub port Bus {
   read(first: u8, edit bytes: [u8]) -> done | failed
 
