@@ -21,6 +21,8 @@ type DayNumber = Int where 0 <= it < 25 * days_per_four_years
 data Date { year: TwoDigits, month: Month, day: TwoDigits }
 
 pub fn to_digits(time: Time) -> Digits {
+  claim is_time_of_day(result[0], result[1], result[2], time)
+
   elapsed = time - first_time
   date = to_date(elapsed / seconds_per_day)
   [
@@ -49,6 +51,17 @@ pub fn from_digits(digits: Digits) -> Time? {
   })
 
   first_time + days * seconds_per_day + hour * 3600 + minute * 60 + second
+}
+
+// Whether these digits are the second, minute and hour of `time`.
+pub spec fn is_time_of_day(second: u8, minute: u8, hour: u8, time: Int) -> Bool {
+  opaque
+
+  shows(second, time % 60) and shows(minute, time % 3600 / 60) and shows(hour, time % 86_400 / 3600)
+}
+
+spec fn shows(digits: u8, number: Int) -> Bool {
+  digits / 16 == number / 10 and digits % 16 == number % 10
 }
 
 fn to_bcd(number: TwoDigits) -> u8 { u8(number / 10 * 16 + number % 10) }

@@ -117,6 +117,8 @@ pub fn clear_battery_flag() { write_registers(status_register, [battery_bit]) }
 // What the proofs assume of the chip: each byte comes from the time that it held at some instant,
 // in order, and the transfer takes less than a minute. (The datasheet promises one second.)
 pub spec fn was_read_at(frame: [u8], instants: [Time; 7]) -> Bool {
+  opaque
+
   frame.size == 8
     and instants[6] - instants[0] < 60
     and (every i in 0..6 { instants[i] <= instants[i + 1] })
