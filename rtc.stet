@@ -58,3 +58,6 @@ pub fn Driver.cancel_alarm(edit self) fails Problem uses bus.Bus { @alarm.cancel
 // Fires the alarm if it's due, and otherwise arms the chip to wake the product again. Call it
 // whenever the wake line is on. Extra calls do no harm, so a product that stays on can just poll.
 pub fn Driver.poll_alarm(edit self) -> AlarmState fails Problem uses bus.Bus { @alarm.poll() }
+
+// This is for the claims in proved/.
+internal spec fn Driver.unreported_alarm(self) -> Time? { @alarm.unreported_time() }

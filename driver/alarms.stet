@@ -26,6 +26,8 @@ pub unique type Alarm {
 
 pub fn Alarm.new() -> Alarm { Alarm {} }
 
+pub spec fn Alarm.unreported_time(self) -> Time? { @unreported }
+
 pub fn Alarm.set(edit self, at: Time) {
   claim before save(_, _) { force_wake_line returned _ }
 

@@ -25,6 +25,13 @@ pub fn Record.save<size>(take self, value: [u8; size]) {
 }
 
 fn current_value<size>(memory: [u8; 2 * size + 2]) -> [u8; size] {
+  claim result[..]
+    == if memory[size] == memory[2 * size + 1] {
+      memory[..size]
+    } else {
+      memory[size + 1..2 * size + 1]
+    }
+
   offset = if memory[size] == memory[2 * size + 1] { 0 } else { size + 1 }
   var value = [u8(0); size]
   value.copy_from(memory[offset..offset + size])
@@ -33,6 +40,13 @@ fn current_value<size>(memory: [u8; 2 * size + 2]) -> [u8; size] {
 
 // Returns where the spare slot starts, and what to write there.
 fn plan_save<size>(memory: [u8; 2 * size + 2], value: [u8; size]) -> (Size, [u8; size + 1]) {
+  claim result.1[..size] == value
+  claim if memory[size] == memory[2 * size + 1] {
+    result.0 == size + 1 and result.1[size] != memory[size]
+  } else {
+    result.0 == 0 and result.1[size] == memory[2 * size + 1]
+  }
+
   first_mark = memory[size]
   second_mark = memory[2 * size + 1]
   (offset, mark) = if first_mark == second_mark {

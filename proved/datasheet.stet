@@ -143,6 +143,9 @@ pub data Write { after: State, is_done: Bool, stored: Size }
 
 // Nothing provides this, so its claims are all that a proof knows. **They're the assumptions.**
 pub port Hardware {
+  wait(before: State) -> State
+    claim may_pass(before, result)
+
   read(before: State, first: u8, edit bytes: [u8]) -> Read
     claim may_pass(before, result.after)
     claim if result.is_done {
@@ -168,6 +171,10 @@ pub type AnyChip {
   claim may_pass(@before_reads, @state)
 
 pub fn AnyChip.new(state: State) -> AnyChip { AnyChip { state, before_reads: state } }
+
+pub fn AnyChip.wait(edit self) { @state = Hardware.wait(@state) }
+
+pub fn AnyChip.begin_call(edit self) { @before_reads = @state }
 
 // The methods repeat the port's claims, since a long call is too large for a proof to open them.
 pub AnyChip is Bus {

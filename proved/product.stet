@@ -1,0 +1,177 @@
+// The real driver on any chip, with a method for each thing that can happen to a product.
+//
+// A new product meets the type's claims and each method keeps them, so they hold after any history.
+// A power cut during a call is a transfer that fails and then a restart, since the driver makes no
+// transfer after a failure. A battery that dies while the product is off makes a new product.
+
+import ../bus { Bus }
+import ../driver/alarms { Alarm }
+import ../driver/calendar { first_time, last_time }
+import ../driver/clock
+import ../driver/corrections
+import ../driver/records { Record }
+import ../driver/transfers
+import ../rtc { AlarmState, Correction, Driver, Reading, Time }
+import ./datasheet { AnyChip, State }
+
+pub const no_alarm = 0
+
+pub unique type Product { pub readonly chip: AnyChip, driver: Driver }
+  claim @chip.state.has_real_date or @chip.state.is_held
+  claim @saved_alarm() == no_alarm or first_time <= @saved_alarm() <= last_time
+
+  // Only an alarm's own calls, or a restart, can change it.
+  claim every method except [set_alarm, cancel_alarm, poll_alarm, restart] {
+    @alarm() == (old self).alarm() and @saved_alarm() == (old self).saved_alarm()
+  }
+
+// The alarm in the chip's memory. The layout is spelled out again, so that a slip in the driver's
+// isn't in the claims too.
+pub spec fn Product.saved_alarm(self) -> Int {
+  memory = @chip.state.memory
+  if memory[4] == memory[9] { memory.load_le32(0) } else { memory.load_le32(5) }
+}
+
+// The alarm that has yet to fire.
+pub spec fn Product.alarm(self) -> Int {
+  if @saved_alarm() == no_alarm and @driver.unreported_alarm() is some(at) {
+    at
+  } else {
+    @saved_alarm()
+  }
+}
+
+// Whether a restart would keep the alarm.
+pub spec fn Product.is_alarm_saved(self) -> Bool { @alarm() == @saved_alarm() }
+
+// The chip has just been given a battery.
+pub fn Product.new() -> Product {
+  claim result.alarm() == no_alarm
+
+  state = State {
+    time: first_time,
+    has_real_date: true,
+    is_held: false,
+    is_stopped: true,
+    trim: 0,
+    wake: 0,
+    alarm_time: [0; 3],
+    alarm_state: 0,
+    memory: [0; 48],
+    rings_at: first_time + 86_400,
+  }
+
+  Product { chip: AnyChip(state), driver: Driver() }
+}
+
+pub fn Product.wait(edit self) { @chip.wait() }
+
+pub fn Product.restart(edit self) {
+  claim @is_alarm_saved() and @alarm() == (old self).saved_alarm()
+
+  @driver = Driver()
+}
+
+pub fn Product.set_alarm(edit self, at: Time) {
+  claim if succeeds { @saved_alarm() == at }
+  claim @alarm() == at or @alarm() == (old self).alarm()
+  claim if (old self).is_alarm_saved() { @is_alarm_saved() }
+
+  // These calls are too large for a proof to open them unless it's asked to.
+  proof {
+    unfold Driver.set_alarm
+    unfold Alarm.set
+    unfold clock.read_clock
+    unfold Record.load
+    unfold Record.save
+    unfold transfers.read_registers
+    unfold transfers.write_registers
+  }
+
+  @chip.begin_call()
+  with Bus = edit @chip { @driver.set_alarm(at) }
+}
+
+pub fn Product.cancel_alarm(edit self) {
+  claim @alarm() == no_alarm or (fails and @alarm() == (old self).alarm())
+  claim @is_alarm_saved()
+
+  @chip.begin_call()
+  with Bus = edit @chip { @driver.cancel_alarm() }
+}
+
+pub fn Product.poll_alarm(edit self) -> AlarmState {
+  spec alarm = (old self).alarm()
+
+  // **Once, and never early.** A poll fires the alarm if it's due, and only firing removes it.
+  claim if succeeds and result is :fired(at) { at == alarm and at <= @chip.state.time }
+  claim if succeeds and result is :fired(_) { @alarm() == no_alarm }
+  claim if succeeds and result is :waiting(at) { at == alarm and old @chip.state.time < at }
+  claim if succeeds and result is :waiting(at) { @saved_alarm() == at }
+  claim if succeeds and result is :idle { alarm == no_alarm and @alarm() == no_alarm }
+  claim if fails { @alarm() == alarm }
+
+  // Only a poll that fails, with the alarm due, can leave it where a restart would lose it.
+  claim @is_alarm_saved()
+    or (fails and (alarm <= @chip.state.time or not (old self).is_alarm_saved()))
+
+  claim never fails :garbled
+  claim if fails :not_set { old @chip.state.is_held }
+
+  // These calls are too large for a proof to open them unless it's asked to.
+  proof {
+    unfold Driver.poll_alarm
+    unfold Alarm.poll
+    unfold Alarm.set
+    unfold clock.read_clock
+    unfold Record.load
+    unfold Record.value
+    unfold Record.save
+    unfold transfers.read_registers
+    unfold transfers.write_registers
+  }
+
+  @chip.begin_call()
+  with Bus = edit @chip { @driver.poll_alarm() }
+}
+
+pub fn Product.now(edit self) -> Reading {
+  claim if succeeds { old @chip.state.time <= result.time <= @chip.state.time }
+  claim if succeeds {
+    not @chip.state.is_held and result.lost_time == @chip.state.is_stopped
+  }
+
+  claim never fails :garbled
+  claim if fails :not_set { old @chip.state.is_held }
+
+  @chip.begin_call()
+  with Bus = edit @chip { @driver.now() }
+}
+
+pub fn Product.set_time(edit self, time: Time) {
+  @chip.begin_call()
+  with Bus = edit @chip { @driver.set_time(time) }
+}
+
+pub fn Product.correct(edit self, reference: Time) -> Correction {
+  // These calls are too large for a proof to open them unless it's asked to.
+  proof {
+    unfold Driver.correct
+    unfold corrections.correct
+    unfold alarms.wake_if_due
+    unfold clock.read_clock
+    unfold Record.load
+    unfold Record.value
+    unfold Record.save
+    unfold transfers.read_registers
+    unfold transfers.write_registers
+  }
+
+  @chip.begin_call()
+  with Bus = edit @chip { @driver.correct(reference) }
+}
+
+pub fn Product.clear_battery_warning(edit self) {
+  @chip.begin_call()
+  with Bus = edit @chip { @driver.clear_battery_warning() }
+}
