@@ -95,8 +95,7 @@ pub spec fn may_write(before: State, after: State, first: u8, bytes: [u8], store
     (9, 1) => may_pass(State { ..before, trim: bytes[0] }, after)
     (10, 1) if bytes[0] <= 1 => may_pass(State { ..before, wake: bytes[0] }, after)
 
-    // If this is cut short, nothing is assumed of the alarm, which may ring while it's half
-    // written.
+    // An alarm that's armed may ring at any time while it's half written.
     (10, 5) if bytes[0] <= 1 and bytes[4] <= 1 => {
       written = State {
         ..before,
@@ -110,6 +109,9 @@ pub spec fn may_write(before: State, after: State, first: u8, bytes: [u8], store
         and knows_next_ring(after)
         and if stored == 5 {
           after.alarm_time[..] == bytes[1..4] and after.alarm_state == bytes[4]
+        } else {
+          after.alarm_state == before.alarm_state
+            or (before.alarm_state == armed and after.alarm_state == rang)
         }
     }
     (16..64, size) if first + size <= 64 => {

@@ -12,13 +12,29 @@ import ../driver/corrections
 import ../driver/records { Record }
 import ../driver/transfers
 import ../rtc { AlarmState, Correction, Driver, Reading, Time }
-import ./datasheet { AnyChip, State }
+import ./datasheet { AnyChip, State, armed, rang }
 
 pub const no_alarm = 0
 
 pub unique type Product { pub readonly chip: AnyChip, driver: Driver }
   claim @chip.state.has_real_date or @chip.state.is_held
   claim @saved_alarm() == no_alarm or first_time <= @saved_alarm() <= last_time
+
+  // An alarm always has the wake line on, or the hardware armed to turn it on in time.
+  claim @alarm() == no_alarm
+    or @chip.state.is_wake_line_on()
+    or (@is_alarm_saved() and will_ring_by(@chip.state, @saved_alarm()))
+
+  // **Never woken for nothing.** Once the product is idle, only setting an alarm can wake it.
+  claim every method except [set_alarm] {
+    if (old self).is_idle() { @is_idle() }
+  }
+
+  // Otherwise the other calls only force the wake line on if the alarm is due.
+  claim every method except [set_alarm, cancel_alarm, poll_alarm] {
+    @chip.state.wake == old @chip.state.wake
+      or (@saved_alarm() != no_alarm and @saved_alarm() <= @chip.state.time)
+  }
 
   // Only an alarm's own calls, or a restart, can change it.
   claim every method except [set_alarm, cancel_alarm, poll_alarm, restart] {
@@ -44,9 +60,37 @@ pub spec fn Product.alarm(self) -> Int {
 // Whether a restart would keep the alarm.
 pub spec fn Product.is_alarm_saved(self) -> Bool { @alarm() == @saved_alarm() }
 
+// There's no alarm, and the wake line is off and can't come on.
+pub spec fn Product.is_idle(self) -> Bool {
+  @alarm() == no_alarm and @chip.state.wake == 0 and @chip.state.alarm_state == 0
+}
+
+// The hardware is armed for the alarm's time of day. While it's held, the time may yet change.
+spec fn will_ring_by(state: State, alarm: Int) -> Bool {
+  state.alarm_state == armed
+    and state.alarm_matches(alarm)
+    and (state.is_held
+      or (state.time < state.rings_at <= alarm and state.alarm_matches(state.rings_at)))
+}
+
+// The wake line is off, unless the alarm is due or its time of day has come round since `since`.
+spec fn lets_sleep(state: State, alarm: Time, since: Time) -> Bool {
+  has_rung = since < state.rings_at <= state.time
+    and state.alarm_matches(state.rings_at)
+    and state.alarm_matches(alarm)
+  not state.is_wake_line_on() or alarm <= state.time or has_rung
+}
+
+// **Never left asleep.** Whatever has happened, if the alarm is due, the wake line is on. The
+// exception is a clock that was left half set, which has no time.
+pub proof fn is_woken_in_time(product: Product) {
+  require product.alarm() != no_alarm and not product.chip.state.is_held
+  claim if product.alarm() <= product.chip.state.time { product.chip.state.is_wake_line_on() }
+}
+
 // The chip has just been given a battery.
 pub fn Product.new() -> Product {
-  claim result.alarm() == no_alarm
+  claim result.is_idle()
 
   state = State {
     time: first_time,
@@ -74,6 +118,7 @@ pub fn Product.restart(edit self) {
 
 pub fn Product.set_alarm(edit self, at: Time) {
   claim if succeeds { @saved_alarm() == at }
+  claim if succeeds { lets_sleep(@chip.state, at, old @chip.state.time) }
   claim @alarm() == at or @alarm() == (old self).alarm()
   claim if (old self).is_alarm_saved() { @is_alarm_saved() }
 
@@ -95,6 +140,7 @@ pub fn Product.set_alarm(edit self, at: Time) {
 pub fn Product.cancel_alarm(edit self) {
   claim @alarm() == no_alarm or (fails and @alarm() == (old self).alarm())
   claim @is_alarm_saved()
+  claim if succeeds { @is_idle() }
 
   @chip.begin_call()
   with Bus = edit @chip { @driver.cancel_alarm() }
@@ -108,13 +154,14 @@ pub fn Product.poll_alarm(edit self) -> AlarmState {
   claim if succeeds and result is :fired(_) { @alarm() == no_alarm }
   claim if succeeds and result is :waiting(at) { at == alarm and old @chip.state.time < at }
   claim if succeeds and result is :waiting(at) { @saved_alarm() == at }
-  claim if succeeds and result is :idle { alarm == no_alarm and @alarm() == no_alarm }
+  claim if succeeds and result is :idle { alarm == no_alarm and @is_idle() }
   claim if fails { @alarm() == alarm }
 
   // Only a poll that fails, with the alarm due, can leave it where a restart would lose it.
   claim @is_alarm_saved()
     or (fails and (alarm <= @chip.state.time or not (old self).is_alarm_saved()))
 
+  claim if succeeds and result is :waiting(at) { lets_sleep(@chip.state, at, old @chip.state.time) }
   claim never fails :garbled
   claim if fails :not_set { old @chip.state.is_held }
 
