@@ -124,7 +124,7 @@ fn encode(known: Knowledge) -> [u8; 13] {
 
 // A part that's out of range counts as none too. It can be learned again, whereas refusing it would
 // leave no way to set the clock.
-fn decode(bytes: [u8; 13]) -> Knowledge {
+pub fn decode(bytes: [u8; 13]) -> Knowledge {
   Knowledge {
     estimate: decode_estimate(bytes),
     run: Time.of(bytes.load_le32(8)).map(since => Run { since, gained: i8.wrap(bytes[12]) }),

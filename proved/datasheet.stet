@@ -166,6 +166,10 @@ pub type AnyChip {
   // stand in for one, since the driver's only loop just reads.
   pub readonly before_reads: State,
 
+  // How many writes have cleared the stopped flag. Each may have hidden a stop, and nothing else
+  // can.
+  pub readonly stops_cleared: Size = 0,
+
   // What the last transfer did.
   instants: [Time; 7] = [last_time; 7],
   stored: Size = 0,
@@ -194,11 +198,14 @@ pub AnyChip is Bus {
     claim @stored == bytes.size or (@stored < bytes.size and result is :failed)
     claim may_write(old @state, @state, first, bytes, @stored)
     claim @before_reads == @state
+    claim @stops_cleared
+      == old @stops_cleared + if first == 7 and @stored > 0 and bytes[0] % 2 == 1 { 1 } else { 0 }
 
     write = Hardware.write(@state, first, bytes)
     @state = write.after
     @before_reads = write.after
     @stored = write.stored
+    if first == 7 and write.stored > 0 and bytes[0] % 2 == 1 { @stops_cleared += 1 }
     if write.is_done { :done } else { :failed }
   }
 }

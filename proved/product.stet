@@ -9,6 +9,7 @@ import ../driver/alarms { Alarm }
 import ../driver/calendar { first_time, last_time }
 import ../driver/clock
 import ../driver/corrections
+import ../driver/drift { Knowledge, learn, trim_for }
 import ../driver/records { Record }
 import ../driver/transfers
 import ../rtc { AlarmState, Correction, Driver, Reading, Time }
@@ -41,6 +42,20 @@ pub unique type Product { pub readonly chip: AnyChip, driver: Driver }
     @alarm() == (old self).alarm() and @saved_alarm() == (old self).saved_alarm()
   }
 
+  // The trim goes with the estimate, except while a change to the time is unfinished.
+  claim @chip.state.is_held or @chip.state.trim == u8.wrap(trim_for(@saved_drift().estimate))
+  claim every method except [set_time, correct] { @saved_drift() == (old self).saved_drift() }
+
+  // **A stop is never measured.** No measurement outlasts a stop or starts during one, and
+  // `correct` only learns from a measurement.
+  claim every method {
+    if @is_measuring() {
+      not old @chip.state.is_stopped
+        and not old @chip.state.is_held
+        and @chip.stops_cleared == old @chip.stops_cleared
+    }
+  }
+
 // The alarm in the chip's memory. The layout is spelled out again, so that a slip in the driver's
 // isn't in the claims too.
 pub spec fn Product.saved_alarm(self) -> Int {
@@ -59,6 +74,22 @@ pub spec fn Product.alarm(self) -> Int {
 
 // Whether a restart would keep the alarm.
 pub spec fn Product.is_alarm_saved(self) -> Bool { @alarm() == @saved_alarm() }
+
+// What the chip's memory says of its drift.
+pub spec fn Product.saved_drift(self) -> Knowledge {
+  m = @chip.state.memory
+  corrections.decode(
+    if m[23] == m[37] {
+      [m[10], m[11], m[12], m[13], m[14], m[15], m[16], m[17], m[18], m[19], m[20], m[21], m[22]]
+    } else {
+      [m[24], m[25], m[26], m[27], m[28], m[29], m[30], m[31], m[32], m[33], m[34], m[35], m[36]]
+    }
+  )
+}
+
+pub spec fn Product.is_measuring(self) -> Bool {
+  @saved_drift().run is not none and not @chip.state.is_stopped and not @chip.state.is_held
+}
 
 // There's no alarm, and the wake line is off and can't come on.
 pub spec fn Product.is_idle(self) -> Bool {
@@ -196,11 +227,28 @@ pub fn Product.now(edit self) -> Reading {
 }
 
 pub fn Product.set_time(edit self, time: Time) {
+  claim @saved_drift().estimate == (old self).saved_drift().estimate
+  claim if succeeds { @saved_drift().run is none }
+  claim if succeeds { time <= @chip.state.time and not @chip.state.is_held }
+
   @chip.begin_call()
   with Bus = edit @chip { @driver.set_time(time) }
 }
 
 pub fn Product.correct(edit self, reference: Time) -> Correction {
+  spec known = (old self).saved_drift()
+
+  claim @saved_drift().estimate == known.estimate or (old self).is_measuring()
+
+  // What's reported is what the chip's error teaches, and it has been saved.
+  claim if succeeds {
+    (@saved_drift(), result.lesson) == learn(known, chip_time(result, reference), reference)
+  }
+
+  claim if succeeds { result.drift_ppb == @saved_drift().estimate?.ppb }
+  claim if succeeds { reference <= @chip.state.time and not @chip.state.is_held }
+  claim never fails :garbled | :not_set
+
   // These calls are too large for a proof to open them unless it's asked to.
   proof {
     unfold Driver.correct
@@ -216,6 +264,10 @@ pub fn Product.correct(edit self, reference: Time) -> Correction {
 
   @chip.begin_call()
   with Bus = edit @chip { @driver.correct(reference) }
+}
+
+spec fn chip_time(correction: Correction, reference: Time) -> Time? {
+  Time.of(reference + try correction.error)
 }
 
 pub fn Product.clear_battery_warning(edit self) {
