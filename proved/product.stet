@@ -39,7 +39,8 @@ pub unique type Product { pub readonly chip: AnyChip, driver: Driver }
 
   // Only an alarm's own calls, or a restart, can change it.
   claim every method except [set_alarm, cancel_alarm, poll_alarm, restart] {
-    @alarm() == (old self).alarm() and @saved_alarm() == (old self).saved_alarm()
+    @chip.state.memory[..10] == (old @chip.state.memory)[..10]
+      and @driver.unreported_alarm() == (old @driver).unreported_alarm()
   }
 
   // The trim goes with the estimate, except while a change to the time is unfinished.
