@@ -44,6 +44,18 @@ test "old measurements fade" {
   expect 19_000 < estimate.ppb < 20_000
 }
 
+test "the past counts for a year at most" {
+  past = average(none, 0, 900 * day)
+  expect average(past, 20_000, 365 * day) == Estimate { ppb: 10_000, weight: 365 * day }
+}
+
+test "an error is plausible up to 200 ppm and two seconds" {
+  now = start + 1_000_000
+  sign = each(-1, 1)
+  expect learn(fresh, now + sign * 202, now).1 == :learned
+  expect learn(fresh, now + sign * 203, now).1 == :implausible
+}
+
 test trim_for {
   none                                         => 0
   Estimate { ppb: 499, weight: min_span }      => 0

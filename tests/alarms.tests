@@ -159,6 +159,33 @@ test "an erased alarm waits again if the time is set back" with Bus = chip_at(st
   expect driver.poll_alarm() == :waiting(start) and Driver().poll_alarm() == :waiting(start)
 }
 
+test "replacing an erased alarm leaves it or the new one, however that's cut short"
+    with Bus = chip_at(start) {
+  var driver = Driver()
+  driver.set_alarm(start)
+  Bus.plan(:cut(5), skip: 3)
+  expect driver.poll_alarm() fails :bus_failed
+
+  (skip, stored) = (each(0..6), each(0, 4, 5))
+  Bus.plan(:cut(stored), skip)
+  expect driver.set_alarm(start + 60) fails :bus_failed
+  is_replaced = (skip, stored) >= (2, 5)  // The third transfer is the save.
+  expect driver.poll_alarm() == if is_replaced { :waiting(start + 60) } else { :fired(start) }
+}
+
+test "canceling that's cut short leaves no alarm, or one that's on time" {
+  alarm = start + day + 5
+  var chip = chip_at(start)
+  with Bus = edit chip { Driver().set_alarm(alarm) }
+  (skip, stored) = (each(0..3), each(0..=5))
+  chip.plan(:cut(stored), skip)
+  with Bus = edit chip { expect Driver().cancel_alarm() fails :bus_failed }
+
+  is_canceled = (skip, stored) >= (1, 5)  // The second transfer is the save.
+  expect sleep_through_alarms(edit chip)
+    == if is_canceled { [] } else { [Firing { alarm, time: alarm }] }
+}
+
 test "an alarm that makes no sense is reported, and can be canceled" with Bus = chip_at(start) {
   var driver = Driver()
   Bus.poke(16, [0xff; 10])

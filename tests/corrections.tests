@@ -1,6 +1,6 @@
 import ../bus { Bus }
-import ../driver/calendar { first_time, last_time }
-import ../rtc { Correction, Driver, Lesson, Time }
+import ../driver/calendar { first_time, last_time, to_digits }
+import ../rtc { Correction, Driver, Lesson, Reading, Time }
 import ../simulator { Chip, CrystalError }
 import ./helpers { chip_at, day }
 
@@ -66,6 +66,51 @@ test "frequent corrections over a slow bus don't bias the estimate" {
   }
 
   expect is_near(latest, ppb, 2000)
+}
+
+test "a correction sets the time exactly, however far out the chip is" {
+  var chip = measuring_chip(0)
+  chip.pass(chip.until_tick())
+  if each(true, false) { chip.stop_for(0s) }
+  with Bus = edit chip {
+    reference = Driver().now().time + each(-3600, -1, 0, 1, 2)
+    _ = Driver().correct(reference)
+    expect Driver().now() == Reading { time: reference, battery_failed: false, lost_time: false }
+  }
+}
+
+test "a correction's error is that of its first transfer" with Bus = chip_at(start) {
+  Bus.plan(:delay(20s), skip: each(1, 2))
+  expect Driver().correct(start).error == 0 and Driver().now().time == start + 20
+}
+
+test "a correction stops at the end of the calendar" with Bus = chip_at(start) {
+  Bus.plan(:delay(each(0s, 5s)), skip: 1)
+  _ = Driver().correct(last_time)
+  expect Driver().now().time == last_time
+}
+
+// A chip whose time changes to `digits` as a hold begins.
+type BrokenChip { chip: Chip, digits: [u8; 6] }
+
+BrokenChip is Bus {
+  fn read(edit self, first: u8, edit bytes: [u8]) -> Bus.read {
+    if @chip.peek(8) == 1 { @chip.poke(0, @digits) }
+    with Bus = edit @chip { Bus.read(first, edit bytes) }
+  }
+
+  fn write(edit self, first: u8, bytes: [u8]) -> Bus.write {
+    with Bus = edit @chip { Bus.write(first, bytes) }
+  }
+}
+
+test "a time that goes back or makes no sense during a correction is refused" {
+  digits = each([u8(0xff); 6], to_digits(start - 1))
+  var broken = BrokenChip { chip: chip_at(start), digits }
+  with Bus = edit broken {
+    expect Driver().correct(start + 5) fails :garbled
+    expect Driver().now() fails :not_set
+  }
 }
 
 test "a correction that finds the chip right writes nothing" {
