@@ -1,7 +1,6 @@
 // The proofs would say nothing about a chip that broke their assumptions. So this makes each kind
 // of transfer on the simulator, with ticks between any two bytes, and checks that they allow what
 // it did.
-import arrays
 import random
 import ../driver/calendar { first_time, to_digits }
 import ../simulator { Chip, Mishap }
@@ -31,9 +30,13 @@ fn registers<size>(chip: Chip, first: Int) -> [u8; size] {
 }
 
 fn next_ring(chip: Chip, time: Time) -> Int {
-  [second, minute, hour] =
-    arrays.map(registers<3>(chip, 11), digits => Int(digits) / 16 * 10 + digits % 16)
-  time + 1 + (hour * 3600 + minute * 60 + second - time - 1).floor_mod(day)
+  time_of_day = number_at(chip, 11) + number_at(chip, 12) * 60 + number_at(chip, 13) * 3600
+  time + 1 + (time_of_day - time - 1).floor_mod(day)
+}
+
+fn number_at(chip: Chip, address: u8) -> Int {
+  digits = Int(chip.peek(address))
+  digits / 16 * 10 + digits % 16
 }
 
 // A transfer is too short for two ticks, so this looks for the byte that one came before.
