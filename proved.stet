@@ -32,6 +32,16 @@ pub fn finish_call(edit driver: Driver, call: Call?) {
   claim never panics
   claim terminates
 
+  // A transfer that fails is the call's last. So a power cut leaves the chip as a failure would,
+  // and the claims in proved/ cover both.
+  claim before Bus.read(_, _) {
+    not Bus.read returned :failed and not Bus.write returned :failed
+  }
+
+  claim before Bus.write(_, _) {
+    not Bus.read returned :failed and not Bus.write returned :failed
+  }
+
   if call is some(other) { make_call(edit driver, other) } else { driver.clear_battery_warning() }
 }
 
