@@ -6,7 +6,8 @@
   restarts and setting the time, and only `clear_battery_warning` ends it.
 - **Which way should "fires once" lean if the product loses power just as an alarm fires?** The chip
   can't know whether the caller got to act. Here the alarm is erased before it's reported, so a power
-  cut in that instant loses it, and never repeats it. A bus failure does neither.
+  cut in that instant loses it, and never repeats it. A bus failure alone does neither. But a failed
+  erase may have got through, so a restart before the next good poll is the same as that power cut.
 - **"Never early" by which clock?** Here it's the chip's, which is the only one that the driver has.
   If the crystal runs fast, or a caller sets the time forward, the alarm comes forward with it.
 

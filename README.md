@@ -55,28 +55,63 @@ transfers of a call. It doesn't keep other cores or programs out, and the driver
 one `Driver` for a chip, from one core, and let nothing else write to the chip.
 
 ## What's proved
+### Through a product's life
+The proofs in proved/ run the real driver on any chip that keeps to the datasheet. They hold after
+any history of calls, waits, restarts, stops and transfers that fail partway.
+- **The time** that `now` returns is one that the chip held during the call, and never a half-set one.
+- **An alarm never fires early,** by the chip's clock. Once it's due, the next poll that gets through
+  fires it.
+- **An alarm fires at most once,** and stays pending until it fires, or is replaced or canceled. It
+  can be lost in one way: a poll fails or loses power while the alarm is due, and the product restarts
+  before another gets through. NOTES.md says why.
+- **A sleeping product is woken in time.** Whenever a pending alarm is due, the wake line is on, unless
+  the clock was left half set.
+- **It isn't woken for nothing.** On a new chip, after a cancel, or after a poll that says `:idle`, the
+  wake line stays off until `set_alarm` is called. Setting an alarm, or a poll that says `:waiting`,
+  leaves it off unless the alarm is due or its time of day has just come. Changing the time only
+  forces it on for an alarm that's due.
+- **A stop is never measured.** No measurement outlasts a stop or starts during one, and the estimate
+  only changes when a correction ends a measurement.
+- **What's learned is kept.** A correction that succeeds has saved the drift that it reports.
+  `set_time` keeps the estimate, even if it fails. The chip's trim is the one that best cancels the
+  estimate, unless the clock was left half set.
+- **A load reads what the last save wrote,** for both the alarm and the drift. A save that fails leaves
+  the old value or the new, and neither record's save touches the other.
+
+These proofs stop at what they assume:
+- The chip behaves as proved/datasheet.stet says, which is DATASHEET.md written as claims.
+- The chip began as a new one, and only one `Driver` at a time has written to it, a call at a time.
+- A battery that dies while the product is off ends the history, and takes the alarm with it.
+
+They're about the calls that get through, and what the others leave behind. That a call on a working
+bus does get through is only tested.
+
+### Of one call
 - A time that's returned is the one that the chip held at the first byte of the last read, wherever
   ticks fall, if that read took under a minute. Its warnings are the chip's flags, and a half-set time
   is refused. Otherwise a working chip's bytes are only turned down if the minute changed meanwhile.
 - Seconds and digits convert back and forth exactly, and no other digits are accepted.
-- An alarm only fires after a read that shows its time has come, and after it's been erased from the
-  chip. A poll only says that it's waiting if a read showed an earlier time.
-- The bytes that a save plans to write to the chip's memory leave the old value if they're cut short
-  anywhere, and otherwise the new one.
-- A correction that finds the clock stopped leaves the estimate alone, and drops the measurement in
-  progress. Setting or correcting the time only clears the chip's *stopped* flag inside a hold, and
-  then saves that there's no measurement before it releases the hold.
 - If the crystal is steady and each measurement is out by at most two seconds, the estimate is within
-  6 ppm. The trim that's chosen is the one that best cancels the estimate.
+  6 ppm.
 - Only `clear_battery_warning` clears the battery flag.
+- A transfer that fails is its call's last, so a power cut leaves the chip as a failure would.
 - No driver call panics or loops forever, as long as the bus doesn't.
 
 ## What's only tested
 These are tested on the simulated chip, with ticks, stops, delays and failures at any transfer. There's
 no real hardware to try.
-- That the steps above add up, over many calls and restarts, to an alarm that fires exactly once and
-  an estimate that no stop gets into. NOTES.md has the one instant in which a power cut loses an alarm.
-- That the alarm and the drift are saved at the right addresses, and the alarm reads back as it was set.
-- That a sleeping product is woken by its alarm's time.
-- That setting the time stores the right time and trim, and keeps measurements within two seconds.
-- That the calendar agrees with std's, on every day of the century.
+- That the proofs' assumptions allow what the simulator does.
+- That calls succeed on a working bus, and that a poll which fires the alarm turns the wake line off.
+- That a distant alarm wakes the product just once a day.
+- That setting or correcting the time stores exactly the right time. The proofs only say that it's no
+  earlier than the one given.
+- That a correction reports the chip's real error and keeps measurements within two seconds, and so
+  that the estimate ends up near the crystal's real drift.
+- How old measurements are weighed against a new one, and which errors are implausible.
+- That `clear_battery_warning` ends the warning, and that `lost_time` ends when the time is set.
+- That just one of several tasks that poll together fires the alarm.
+- That the calendar agrees with std's, on every day of the century. The proofs use the driver's own.
+
+## What's checked at run time
+A time, a status or a saved alarm that no working chip could hold fails with `garbled`, and so does a
+time that goes backward during a correction. A saved drift that's out of range is learned again.
