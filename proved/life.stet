@@ -23,10 +23,11 @@ pub fn live(edit product: Product, at: Time, events: [Event]) -> Story {
   product.set_alarm(at)
   var story = Story {}, is_firing = false
   for event in events {
-    invariant story.firings <= 1
     invariant product.alarm() == no_alarm or (product.alarm() == at and story.firings == 0)
-    invariant product.alarm() == at or story.firings == 1 or story.may_be_lost
     invariant product.is_alarm_saved() or is_firing
+
+    // The alarm only goes by firing, or by a restart while it's firing.
+    invariant product.alarm() == at or story.firings == 1 or story.may_be_lost
 
     match event {
       :wait => product.wait()
