@@ -127,6 +127,16 @@ test "a time that's half set doesn't fire the alarm" with Bus = chip_at(start) {
   expect driver.poll_alarm() fails :not_set
 }
 
+test "a correction that's cut short doesn't leave the product asleep" with Bus = chip_at(start) {
+  Driver().set_alarm(start + 600)
+  Bus.plan(:cut(0), skip: 6)
+  expect Driver().correct(start + 1) fails :bus_failed
+  expect Bus.sleep_until_woken()
+
+  // The clock stands still, so the product is woken to set it.
+  expect Driver().poll_alarm() fails :not_set
+}
+
 test "a replacement that's cut short leaves one of the two alarms, on time" {
   (first, second) = each((start + 2 * day, start + 500), (start + 500, start + 2 * day))
   var chip = chip_at(start)
