@@ -97,12 +97,13 @@ pub spec fn Product.is_idle(self) -> Bool {
   @alarm() == no_alarm and @chip.state.wake == 0 and @chip.state.alarm_state == 0
 }
 
-// The hardware is armed for the alarm's time of day. While it's held, the time may yet change.
+// The clock is counting, and the hardware is armed for the alarm's time of day.
 spec fn will_ring_by(state: State, alarm: Int) -> Bool {
-  state.alarm_state == armed
+  not state.is_held
+    and state.alarm_state == armed
     and state.alarm_matches(alarm)
-    and (state.is_held
-      or (state.time < state.rings_at <= alarm and state.alarm_matches(state.rings_at)))
+    and state.time < state.rings_at <= alarm
+    and state.alarm_matches(state.rings_at)
 }
 
 // The wake line is off, unless the alarm is due or its time of day has come round since `since`.
@@ -113,11 +114,13 @@ spec fn lets_sleep(state: State, alarm: Time, since: Time) -> Bool {
   not state.is_wake_line_on() or alarm <= state.time or has_rung
 }
 
-// **Never left asleep.** Whatever has happened, if the alarm is due, the wake line is on. The
-// exception is a clock that was left half set, which has no time.
+// **Never left asleep.** Whatever has happened, the wake line is on if the alarm is due, or if the
+// clock was left half set and so would never reach it.
 pub proof fn is_woken_in_time(product: Product) {
-  require product.alarm() != no_alarm and not product.chip.state.is_held
-  claim if product.alarm() <= product.chip.state.time { product.chip.state.is_wake_line_on() }
+  require product.alarm() != no_alarm
+  claim if product.alarm() <= product.chip.state.time or product.chip.state.is_held {
+    product.chip.state.is_wake_line_on()
+  }
 }
 
 // The chip has just been given a battery.

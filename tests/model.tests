@@ -173,7 +173,7 @@ fn World.check_poll(edit self, state: AlarmState, before: Time?) {
 
 // If the product went to sleep now, it would be woken no later than its alarm.
 fn World.check_wake_up(self) {
-  if @alarms.has(none) or held_time(@chip) is none or @chip.is_wake_line_on() { return }
+  if @alarms.has(none) or @chip.is_wake_line_on() { return }
   var sleeper = copy @chip
   expect sleeper.sleep_until_woken()
   expect held_time(sleeper) is some(woken)
