@@ -68,6 +68,23 @@ test "frequent corrections over a slow bus don't bias the estimate" {
   expect is_near(latest, ppb, 2000)
 }
 
+test "a correction doesn't stop a healthy clock, however slow the bus" {
+  var chip = measuring_chip(0)
+  if each(true, false) {
+    alarm = true_time(chip) + each(0, day)
+    with Bus = edit chip { Driver().set_alarm(alarm) }
+  }
+
+  // The longest transfer has 28 bytes and the chip allows it a second, so no bus can be slower.
+  chip.byte_time = each(90us, 5ms, 30ms, 1s / 28)
+  chip.pass(20ms * each(0..50))
+  reference = true_time(chip) + 5
+  with Bus = edit chip {
+    _ = Driver().correct(reference)
+    expect not Driver().now().lost_time
+  }
+}
+
 test "a correction sets the time exactly, however far out the chip is" {
   var chip = measuring_chip(0)
   chip.pass(chip.until_tick())
