@@ -10,6 +10,9 @@
   erase may have got through, so a restart before the next good poll is the same as that power cut.
 - **"Never early" by which clock?** Here it's the chip's, which is the only one that the driver has.
   If the crystal runs fast, or a caller sets the time forward, the alarm comes forward with it.
+- **Should a clock that was left half set keep the product awake?** It would never reach its alarm, so
+  here the wake line stays on until the time is set or the alarm is canceled. A product that has no
+  source of time has to cancel it, or run its battery down. The other choice is to sleep for good.
 
 ## Rules that must always hold
 1. The time I'm given is one that the chip really held during my call, even at midnight on New Year's
@@ -19,16 +22,20 @@
 4. If my product sleeps until the chip wakes it, it isn't left asleep past its alarm.
 5. Time spent with a stopped oscillator is never used to estimate drift.
 6. If the backup battery ever failed, I'm warned until I clear the warning.
-7. With no alarm, nothing wakes my product. Setting the time only wakes it if that makes an alarm due.
+7. With no alarm, nothing wakes my product. Setting the time only leaves the wake line on if the alarm
+   is then due, or if the call is cut short.
 
 ## Other rules
 - `lost_time` lasts until the time is set or corrected. The time is still returned meanwhile, and
   alarms go by it, so they're late by the length of the stop.
-- If setting the time is cut short, the clock stands still, and so does its alarm. `now`, `set_alarm`
-  and a poll of a pending alarm fail with `not_set` until the time is set again.
+- If setting the time is cut short, the clock may be left standing. Then `now`, `set_alarm` and a poll
+  of a pending alarm fail with `not_set` until the time is set again.
+- The clock is held while the time is changed. If the bus pauses then, so that the hold lasts over a
+  second, ticks can be lost. The call still succeeds, and the next reading has `lost_time`.
 - A call that fails may have taken effect. A `set_alarm` that fails leaves the old alarm or the new.
-- If the bus fails during an alarm's call, or the product restarts, the chip may wake it needlessly,
-  until a poll gets through.
+- While there's an alarm, the wake line is on for the length of a change to the time.
+- If the bus fails during that or an alarm's call, or the product restarts, the chip may wake it
+  needlessly, until a poll gets through.
 - An alarm whose time has passed, or that the time is set past, fires at the next poll.
 - A distant alarm wakes the product once a day, at the alarm's time of day.
 - If the battery dies while the product is off, the alarm, the trim and the learned drift go with the

@@ -33,8 +33,8 @@ fn main() {
 | Call | What it does | Transfers |
 |-|-|-|
 | `now()` | Returns the time and two warnings | 1, or 2 if the minute changes |
-| `correct(time)` | Sets the time from a source that's right to the second, and learns the drift | 2 to 9 |
-| `set_time(time)` | Sets the time from a rough source, and learns nothing | 8 |
+| `correct(time)` | Sets the time from a source that's right to the second, and learns the drift | 2 to 9, or up to 13 with an alarm |
+| `set_time(time)` | Sets the time from a rough source, and learns nothing | 8, or 12 with an alarm |
 | `set_alarm(at)` | Sets the one alarm | 6 |
 | `cancel_alarm()` | Removes it | 3 |
 | `poll_alarm()` | Returns `:idle`, `:waiting(at)` or `:fired(at)`, and arms the next wake-up | 2 to 6 |
@@ -64,12 +64,12 @@ any history of calls, waits, restarts, stops and transfers that fail partway.
 - **An alarm fires at most once,** and stays pending until it fires, or is replaced or canceled. It
   can be lost in one way: a poll fails or loses power while the alarm is due, and the product restarts
   before another gets through. NOTES.md says why.
-- **A sleeping product is woken in time.** Whenever a pending alarm is due, the wake line is on, unless
-  the clock was left half set.
+- **A sleeping product is woken in time.** Whenever a pending alarm is due, the wake line is on. So it
+  is if the clock was left half set, and would never reach the alarm.
 - **It isn't woken for nothing.** On a new chip, after a cancel, or after a poll that says `:idle`, the
   wake line stays off until `set_alarm` is called. Setting an alarm, or a poll that says `:waiting`,
   leaves it off unless the alarm is due or its time of day has just come. Changing the time only
-  forces it on for an alarm that's due.
+  leaves it forced on if there's an alarm, and either that's due or the change failed.
 - **A stop is never measured.** No measurement outlasts a stop or starts during one, and the estimate
   only changes when a correction ends a measurement.
 - **What's learned is kept.** A correction that succeeds has saved the drift that it reports.
@@ -103,6 +103,8 @@ no real hardware to try.
 - That the proofs' assumptions allow what the simulator does.
 - That calls succeed on a working bus, and that a poll which fires the alarm turns the wake line off.
 - That a distant alarm wakes the product just once a day.
+- That a correction costs a healthy clock no ticks, at any bus speed that the chip allows, as long as
+  there's no pause between its transfers.
 - That setting or correcting the time stores exactly the right time. The proofs only say that it's no
   earlier than the one given.
 - That a correction reports the chip's real error and keeps measurements within two seconds, and so

@@ -95,17 +95,18 @@ pub fn Alarm.poll(edit self) -> AlarmState {
   :fired(at)
 }
 
-// Call this when the time is about to jump to `time`. The hardware only notices ticks, so it would
-// miss an alarm that's jumped over.
-pub fn wake_if_due(time: Time) {
+// Call this before the clock is held, since the hardware only rings at a tick. If there's an alarm,
+// this forces the wake line on, and returns it for the caller to `arm` once the clock is released.
+// One that makes no sense is left for a poll to report, so that the time can still be set.
+pub fn suspend() -> Time? {
   // A needless wake-up costs the product's battery.
   claim before force_wake_line() {
-    any load() returned record {
-      record.value() != [0; 4] and record.value().load_le32(0) <= time
-    }
+    any load() returned record { record.value() != [0; 4] }
   }
 
-  if 0 < load().value().load_le32(0) <= time { force_wake_line() }
+  at = try Time.of(load().value().load_le32(0))
+  force_wake_line()
+  at
 }
 
 // The record holds the alarm's time, or 0 if there's none.
@@ -134,7 +135,7 @@ fn armed_for(at: Time, is_forced: Bool) -> Hardware {
   [if is_forced { 1 } else { 0 }, digits[0], digits[1], digits[2], 1]
 }
 
-fn arm(at: Time) {
+pub fn arm(at: Time) {
   // The wake line is only let go if the alarm still wasn't due after the hardware was armed.
   claim before read_clock() { write_registers returned _ }
   claim before release_wake_line() { last read_clock returned now and now.time < at }

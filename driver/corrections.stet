@@ -2,6 +2,8 @@
 //
 // Each change is made inside one hold. If it's cut short, the chip stays held, and the next
 // correction treats that like a stopped oscillator. So no run is measured across half a change.
+//
+// A hold that lasts over a second can lose ticks, so all that can be done outside it is.
 
 import ./alarms
 import ./calendar { Time, last_time }
@@ -31,9 +33,10 @@ pub fn set_time(time: Time) {
 
   record = Record<13>.load(drift_record)
   known = decode(record.value())
+  alarm = alarms.suspend()
   hold()
   clear_stopped_flag()
-  finish_change(record, Knowledge { ..known, run: none }, time)
+  finish_change(record, Knowledge { ..known, run: none }, time, alarm)
 }
 
 pub fn correct(reference: Time) -> Correction {
@@ -68,6 +71,7 @@ pub fn correct(reference: Time) -> Correction {
   error = chip_time.map(time => time - reference)
 
   if error != 0 or lesson is not :measuring {
+    alarm = alarms.suspend()
     hold()
     time = if chip_time is some(earlier) {
       // Ticks since the first read are kept, or the next correction would take them for drift.
@@ -80,7 +84,7 @@ pub fn correct(reference: Time) -> Correction {
       reference
     }
 
-    finish_change(record, known, time)
+    finish_change(record, known, time, alarm)
   }
 
   Correction { error, lesson, drift_ppb: known.estimate?.ppb }
@@ -92,12 +96,12 @@ fn unbroken_time() -> Time? {
   if reading.lost_time { none } else { reading.time }
 }
 
-fn finish_change(take record: Record<13>, known: Knowledge, time: Time) {
+fn finish_change(take record: Record<13>, known: Knowledge, time: Time, alarm: Time?) {
   save(record, encode(known))
   write_registers(trim_register, [u8.wrap(trim_for(known.estimate))])
   clock.write_time(time)
-  alarms.wake_if_due(time)
   release()
+  if alarm is some(at) { alarms.arm(at) }
 }
 
 // The claims above name this function, since they can't read a generic method's arguments.

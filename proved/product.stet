@@ -31,10 +31,16 @@ pub unique type Product { pub readonly chip: AnyChip, driver: Driver }
     if (old self).is_idle() { @is_idle() }
   }
 
-  // Otherwise the other calls only force the wake line on if the alarm is due.
+  // Apart from an alarm's own calls, only a change of time forces the wake line on. It only leaves
+  // it so if there's an alarm, and either that's due or the change failed.
+  claim every method except [set_alarm, cancel_alarm, poll_alarm, set_time, correct] {
+    @chip.state.wake == old @chip.state.wake
+  }
+
   claim every method except [set_alarm, cancel_alarm, poll_alarm] {
     @chip.state.wake == old @chip.state.wake
-      or (@saved_alarm() != no_alarm and @saved_alarm() <= @chip.state.time)
+      or (@saved_alarm() != no_alarm
+        and (@chip.state.wake == 0 or @saved_alarm() <= @chip.state.time or fails))
   }
 
   // Only an alarm's own calls, or a restart, can change it.
@@ -234,6 +240,21 @@ pub fn Product.set_time(edit self, time: Time) {
   claim @saved_drift().estimate == (old self).saved_drift().estimate
   claim if succeeds { @saved_drift().run is none }
   claim if succeeds { time <= @chip.state.time and not @chip.state.is_held }
+  claim never fails :garbled | :not_set
+
+  // These calls are too large for a proof to open them unless it's asked to.
+  proof {
+    unfold Driver.set_time
+    unfold corrections.set_time
+    unfold alarms.suspend
+    unfold alarms.arm
+    unfold clock.read_clock
+    unfold Record.load
+    unfold Record.value
+    unfold Record.save
+    unfold transfers.read_registers
+    unfold transfers.write_registers
+  }
 
   @chip.begin_call()
   with Bus = edit @chip { @driver.set_time(time) }
@@ -257,7 +278,8 @@ pub fn Product.correct(edit self, reference: Time) -> Correction {
   proof {
     unfold Driver.correct
     unfold corrections.correct
-    unfold alarms.wake_if_due
+    unfold alarms.suspend
+    unfold alarms.arm
     unfold clock.read_clock
     unfold Record.load
     unfold Record.value

@@ -122,7 +122,7 @@ test "changing the time only turns the wake line on if that makes an alarm due" 
 test "a time that's half set doesn't fire the alarm" with Bus = chip_at(start) {
   var driver = Driver()
   driver.set_alarm(start + 60)
-  Bus.plan(:cut(3), skip: 5)  // This leaves the old date with a later time of day.
+  Bus.plan(:cut(3), skip: 7)  // This leaves the old date with a later time of day.
   expect driver.set_time(start - 9 * day + 300) fails :bus_failed
   expect driver.poll_alarm() fails :not_set
 }
@@ -135,6 +135,25 @@ test "a correction that's cut short doesn't leave the product asleep" with Bus =
 
   // The clock stands still, so the product is woken to set it.
   expect Driver().poll_alarm() fails :not_set
+}
+
+test "a change of time that's cut short anywhere can be made again, and the alarm is on time" {
+  (alarm, new_time) = (start + 600, start + 60)
+  var chip = chip_at(start), driver = Driver()
+  with Bus = edit chip { driver.set_alarm(alarm) }
+  is_rough = each(true, false)
+  chip.plan(:cut(each(0, 1, 3, 14)), skip: each(0..if is_rough { 12 } else { 13 }))
+  with Bus = edit chip {
+    if is_rough { expect driver.set_time(new_time) fails :bus_failed }
+    if not is_rough { expect driver.correct(new_time) fails :bus_failed }
+  }
+
+  var sleeper = copy chip
+  expect sleeper.sleep_until_woken()
+
+  with Bus = edit chip { driver.set_time(new_time) }
+  expect not chip.is_wake_line_on()
+  expect sleep_through_alarms(edit chip) == [Firing { alarm, time: alarm }]
 }
 
 test "a replacement that's cut short leaves one of the two alarms, on time" {
@@ -199,6 +218,7 @@ test "canceling that's cut short leaves no alarm, or one that's on time" {
 test "an alarm that makes no sense is reported, and can be canceled" with Bus = chip_at(start) {
   var driver = Driver()
   Bus.poke(16, [0xff; 10])
+  driver.set_time(start + 5)
   expect driver.poll_alarm() fails :garbled
   driver.cancel_alarm()
   expect driver.poll_alarm() == :idle

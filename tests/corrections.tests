@@ -97,7 +97,7 @@ test "a correction sets the time exactly, however far out the chip is" {
 }
 
 test "a correction's error is that of its first transfer" with Bus = chip_at(start) {
-  Bus.plan(:delay(20s), skip: each(1, 2))
+  Bus.plan(:delay(20s), skip: each(1..=3))
   expect Driver().correct(start).error == 0 and Driver().now().time == start + 20
 }
 
