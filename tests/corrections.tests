@@ -101,6 +101,12 @@ test "a correction's error is that of its first transfer" with Bus = chip_at(sta
   expect Driver().correct(start).error == 0 and Driver().now().time == start + 20
 }
 
+test "a new chip's first correction allows for a pause on the bus" with Bus = Chip() {
+  Bus.plan(:delay(20s), skip: 1)
+  _ = Driver().correct(start)
+  expect Driver().now() == Reading { time: start + 20, battery_failed: true, lost_time: false }
+}
+
 test "a correction stops at the end of the calendar" with Bus = chip_at(start) {
   Bus.plan(:delay(each(0s, 5s)), skip: 1)
   _ = Driver().correct(last_time)
