@@ -107,6 +107,31 @@ test "a new chip's first correction allows for a pause on the bus" with Bus = Ch
   expect Driver().now() == Reading { time: start + 20, battery_failed: true, lost_time: false }
 }
 
+test "wherever the bus pauses in a correction, the time is right or is reported as lost" {
+  var chip = if each(true, false) { Chip() } else { chip_at(start - 5) }
+  if each(true, false) { chip.stop_for(1h) }
+  has_stopped = (with Bus = edit chip { Driver().now() }).lost_time
+  has_alarm = each(true, false)
+  if has_alarm {
+    with Bus = edit chip { Driver().set_alarm(start + day) }
+  }
+
+  skip = each(1..13)
+  chip.plan(:delay(each(2s, 20s, 24h)), skip)
+  _ = correct_after(edit chip, 0s)
+  reading = with Bus = edit chip { Driver().now() }
+
+  // A pause before the hold costs nothing. One inside it loses ticks, which the chip can only
+  // report once an earlier stop's flag has been cleared.
+  hold = if has_alarm { 4 } else { 3 }
+  is_right = reading.time == true_time(chip)
+  if skip <= hold {
+    expect is_right and not reading.lost_time
+  } else if skip > hold + 1 or not has_stopped {
+    expect is_right or reading.lost_time
+  }
+}
+
 test "a correction stops at the end of the calendar" with Bus = chip_at(start) {
   Bus.plan(:delay(each(0s, 5s)), skip: 1)
   _ = Driver().correct(last_time)
