@@ -47,6 +47,9 @@
 - Past measurements count for at most a year against a new one.
 - The trim reaches from -128 to 127 ppm. A crystal beyond that gets all there is.
 - A correction keeps the chip's fraction of a second, so the chip can be up to a second out after it.
+- A correction allows for a pause on the bus between reading the clock and holding it. A pause before
+  that read leaves the clock slow with no warning. So does one between the hold and the clearing of
+  the stopped flag, or any before that clearing in `set_time` or on a half-set clock.
 - A drift record that makes no sense is learned again. An alarm that makes none fails with `garbled`
   until it's set or canceled.
 - A chip has one `Driver` at a time. Only that one remembers an alarm that a failed poll erased.

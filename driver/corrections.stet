@@ -7,7 +7,7 @@
 
 import ./alarms
 import ./calendar { Time, last_time }
-import ./clock { Reading, clear_stopped_flag, hold, read_clock, release }
+import ./clock { clear_stopped_flag, hold, read_clock, release }
 import ./drift { DriftPpb, Estimate, Knowledge, Lesson, Run, Weight, learn, trim_for }
 import ./records { Record }
 import ./transfers { Problem, drift_record, trim_register, write_registers }
@@ -43,7 +43,7 @@ pub fn correct(reference: Time) -> Correction {
   // **A stop is never measured.** Only a time that the chip vouches for is learned from.
   claim before learn(_, chip_time, _) {
     if chip_time is some(time) {
-      last read_clock returned reading and reading.time == time and not reading.lost_time
+      last read_clock returned now and now.time == time and not now.lost_time
     }
   }
 
@@ -65,7 +65,8 @@ pub fn correct(reference: Time) -> Correction {
   }
 
   // The time comes first, since that's when the reference was right.
-  chip_time = unbroken_time()
+  reading = some(read_clock()) catch :not_set { none }
+  chip_time = if reading is some(now) and not now.lost_time { now.time } else { none }
   record = Record<13>.load(drift_record)
   (known, lesson) = learn(decode(record.value()), chip_time, reference)
   error = chip_time.map(time => time - reference)
@@ -73,27 +74,18 @@ pub fn correct(reference: Time) -> Correction {
   if error != 0 or lesson is not :measuring {
     alarm = alarms.suspend()
     hold()
-    time = if chip_time is some(earlier) {
-      // Ticks since the first read are kept, or the next correction would take them for drift.
-      ticks = clock.read_held_time() - earlier
-      if ticks < 0 { fail Problem.garbled }
-      min(reference + ticks, last_time)  // The chip itself stops there.
-    } else {
-      // The flag is only cleared once it's been seen, so that a stop during this call isn't hidden.
-      clear_stopped_flag()
-      reference
-    }
 
+    // The flag is only cleared once it's been seen, so that a stop during this call isn't hidden.
+    if chip_time is none { clear_stopped_flag() }
+
+    // Ticks since the first read are kept, or the clock would be left slow by that much.
+    ticks = if reading is some(earlier) { clock.read_held_time() - earlier.time } else { 0 }
+    if ticks < 0 { fail Problem.garbled }
+    time = min(reference + ticks, last_time)  // The chip itself stops there.
     finish_change(record, known, time, alarm)
   }
 
   Correction { error, lesson, drift_ppb: known.estimate?.ppb }
-}
-
-// Returns the chip's time, or none if it has stopped since that was set.
-fn unbroken_time() -> Time? {
-  reading = read_clock() catch :not_set { return none }
-  if reading.lost_time { none } else { reading.time }
 }
 
 fn finish_change(take record: Record<13>, known: Knowledge, time: Time, alarm: Time?) {

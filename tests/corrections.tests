@@ -116,7 +116,7 @@ test "wherever the bus pauses in a correction, the time is right or is reported 
     with Bus = edit chip { Driver().set_alarm(start + day) }
   }
 
-  skip = each(1..13)
+  skip = each(1..14)
   chip.plan(:delay(each(2s, 20s, 24h)), skip)
   _ = correct_after(edit chip, 0s)
   reading = with Bus = edit chip { Driver().now() }
@@ -210,7 +210,7 @@ test "a stop isn't taken for drift, even if the time is set before the next corr
 test "a stop at any point in a correction isn't taken for drift" {
   var chip = measuring_chip(10_000)
   if each(true, false) { chip.stop_for(1s) }
-  chip.plan(:stop(20s), skip: each(0..9))
+  chip.plan(:stop(20s), skip: each(0..10))
   _ = correct_after(edit chip, 24h)
   correction = correct_after(edit chip, 24h * 5)
   expect correction.drift_ppb is none or is_near(correction, 10_000, 6000)
@@ -241,9 +241,10 @@ test "setting the time keeps what was learned, even if it's cut short" {
 
 test "a correction that's cut short anywhere doesn't spoil the estimate" {
   var chip = measuring_chip(60_000)
-  if each(true, false) { chip.stop_for(20s) }
+  has_stopped = each(true, false)
+  if has_stopped { chip.stop_for(20s) }
   chip.pass(24h * 3)
-  chip.plan(:cut(each(0, 1, 3, 13, 14)), skip: each(0..9))
+  chip.plan(:cut(each(0, 1, 3, 13, 14)), skip: each(0..if has_stopped { 10 } else { 9 }))
   reference = true_time(chip)
   with Bus = edit chip { expect Driver().correct(reference) fails :bus_failed }
 
