@@ -269,3 +269,12 @@ test "a record that makes no sense is learned again" {
   expect correct_after(edit chip, 0s) == Correction { error: 0, lesson: :started, drift_ppb: none }
   expect is_near(correct_after(edit chip, 24h * 30), 20_000, 800)
 }
+
+test "a damaged estimate is learned again, and not from a measurement under its trim" {
+  var chip = measuring_chip(50_000)
+  expect is_near(correct_after(edit chip, 24h * 30), 50_000, 800)
+  for top_of_ppb in [u8(29), 43] { chip.poke(top_of_ppb, [0x40]) }  // There's one in each slot.
+
+  expect correct_after(edit chip, 24h * 180).drift_ppb is none
+  expect is_near(correct_after(edit chip, 24h * 30), 50_000, 800)
+}
