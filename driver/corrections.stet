@@ -133,3 +133,9 @@ fn decode_estimate(bytes: [u8; 13]) -> Estimate? {
     weight: try Weight.of(bytes.load_le32(4)),
   }
 }
+
+// A run only means something beside the estimate that set its trim. So whatever the memory holds,
+// a run is only read from a record that the driver could have written.
+pub proof fn only_a_sound_record_has_a_run(bytes: [u8; 13]) {
+  claim if decode(bytes).run is not none { encode(decode(bytes)) == bytes }
+}
