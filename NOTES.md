@@ -50,6 +50,6 @@
 - A correction allows for a pause on the bus between reading the clock and holding it. A pause before
   that read leaves the clock slow with no warning. So does one between the hold and the clearing of
   the stopped flag, or any before that clearing in `set_time` or on a half-set clock.
-- A drift record that makes no sense is learned again. An alarm that makes none fails with `garbled`
-  until it's set or canceled.
+- A drift record that makes no sense is learned again, by a new measurement. An alarm that makes none
+  fails with `garbled` until it's set or canceled. Damage that leaves a value in range isn't noticed.
 - A chip has one `Driver` at a time. Only that one remembers an alarm that a failed poll erased.

@@ -121,8 +121,12 @@ fn encode(known: Knowledge) -> [u8; 13] {
 // A part that's out of range counts as none too. It can be learned again, whereas refusing it would
 // leave no way to set the clock.
 pub fn decode(bytes: [u8; 13]) -> Knowledge {
+  estimate = decode_estimate(bytes)
+
+  // A run can't be used without the estimate that set its trim.
+  if estimate is none and bytes.load_le64(0) != 0 { return Knowledge {} }
   Knowledge {
-    estimate: decode_estimate(bytes),
+    estimate,
     run: Time.of(bytes.load_le32(8)).map(since => Run { since, gained: i8.wrap(bytes[12]) }),
   }
 }
@@ -134,8 +138,7 @@ fn decode_estimate(bytes: [u8; 13]) -> Estimate? {
   }
 }
 
-// A run only means something beside the estimate that set its trim. So whatever the memory holds,
-// a run is only read from a record that the driver could have written.
+// Whatever the memory holds, a run is only read from a record that the driver could have written.
 pub proof fn only_a_sound_record_has_a_run(bytes: [u8; 13]) {
   claim if decode(bytes).run is not none { encode(decode(bytes)) == bytes }
 }
