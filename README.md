@@ -33,8 +33,8 @@ fn main() {
 | Call | What it does | Transfers |
 |-|-|-|
 | `now()` | Returns the time and two warnings | 1, or 2 if the minute changes |
-| `correct(time)` | Sets the time from a source that's right to the second, and learns the drift | 2 to 10, or up to 14 with an alarm |
-| `set_time(time)` | Sets the time from a rough source, and learns nothing | 8, or 12 with an alarm |
+| `correct(time)` | Sets the time from a source that's right to the second, and learns the drift | 2 to 10, or up to 12 with an alarm |
+| `set_time(time)` | Sets the time from a rough source, and learns nothing | 8, or 10 with an alarm |
 | `set_alarm(at)` | Sets the one alarm | 6 |
 | `cancel_alarm()` | Removes it | 3 |
 | `poll_alarm()` | Returns `:idle`, `:waiting(at)` or `:fired(at)`, and arms the next wake-up | 2 to 6 |

@@ -96,17 +96,18 @@ pub fn Alarm.poll(edit self) -> AlarmState {
 }
 
 // Call this before the clock is held, since the hardware only rings at a tick. If there's an alarm,
-// this forces the wake line on, and returns it for the caller to `arm` once the clock is released.
-// One that makes no sense is left for a poll to report, so that the time can still be set.
+// it's armed with the wake line forced on, and returned for `resume`. One that makes no sense is
+// left for a poll to report, so that the time can still be set.
 pub fn suspend() -> Time? {
-  // A needless wake-up costs the product's battery.
-  claim before force_wake_line() {
-    any load() returned record { record.value() != [0; 4] }
-  }
-
   at = try Time.of(load().value().load_le32(0))
-  force_wake_line()
+  write_registers(wake_register, armed_for(at, is_forced: true))
   at
+}
+
+// Call this once the clock has been released at `time`. The hardware would miss an alarm that was
+// jumped over, so for one that's due, the wake line stays on.
+pub fn resume(suspended: Time?, time: Time) {
+  if suspended is some(at) and time < at { release_wake_line() }
 }
 
 // The record holds the alarm's time, or 0 if there's none.
@@ -135,7 +136,7 @@ fn armed_for(at: Time, is_forced: Bool) -> Hardware {
   [if is_forced { 1 } else { 0 }, digits[0], digits[1], digits[2], 1]
 }
 
-pub fn arm(at: Time) {
+fn arm(at: Time) {
   // The wake line is only let go if the alarm still wasn't due after the hardware was armed.
   claim before read_clock() { write_registers returned _ }
   claim before release_wake_line() { last read_clock returned now and now.time < at }

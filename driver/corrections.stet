@@ -93,7 +93,7 @@ fn finish_change(take record: Record<13>, known: Knowledge, time: Time, alarm: T
   write_registers(trim_register, [u8.wrap(trim_for(known.estimate))])
   clock.write_time(time)
   release()
-  if alarm is some(at) { alarms.arm(at) }
+  alarms.resume(alarm, time)
 }
 
 // The claims above name this function, since they can't read a generic method's arguments.

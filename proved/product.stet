@@ -247,7 +247,7 @@ pub fn Product.set_time(edit self, time: Time) {
     unfold Driver.set_time
     unfold corrections.set_time
     unfold alarms.suspend
-    unfold alarms.arm
+    unfold alarms.resume
     unfold clock.read_clock
     unfold Record.load
     unfold Record.value
@@ -279,7 +279,7 @@ pub fn Product.correct(edit self, reference: Time) -> Correction {
     unfold Driver.correct
     unfold corrections.correct
     unfold alarms.suspend
-    unfold alarms.arm
+    unfold alarms.resume
     unfold clock.read_clock
     unfold Record.load
     unfold Record.value

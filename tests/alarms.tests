@@ -142,7 +142,7 @@ test "a change of time that's cut short anywhere can be made again, and the alar
   var chip = chip_at(start), driver = Driver()
   with Bus = edit chip { driver.set_alarm(alarm) }
   is_rough = each(true, false)
-  chip.plan(:cut(each(0, 1, 3, 14)), skip: each(0..if is_rough { 12 } else { 13 }))
+  chip.plan(:cut(each(0, 1, 3, 14)), skip: each(0..if is_rough { 10 } else { 11 }))
   with Bus = edit chip {
     if is_rough { expect driver.set_time(new_time) fails :bus_failed }
     if not is_rough { expect driver.correct(new_time) fails :bus_failed }

@@ -116,7 +116,7 @@ test "wherever the bus pauses in a correction, the time is right or is reported 
     with Bus = edit chip { Driver().set_alarm(start + day) }
   }
 
-  skip = each(1..14)
+  skip = each(1..12)
   chip.plan(:delay(each(2s, 20s, 24h)), skip)
   _ = correct_after(edit chip, 0s)
   reading = with Bus = edit chip { Driver().now() }

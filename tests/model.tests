@@ -83,7 +83,7 @@ fn World.restart(edit self) {
 }
 
 fn World.call(edit self, call: Call) {
-  skip = @rng.below(14)
+  skip = @rng.below(12)
   is_cut = @rng.below(3) == 0
   if is_cut {
     @chip.plan(:cut(@rng.below(16)), skip)
