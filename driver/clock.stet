@@ -75,6 +75,12 @@ fn decode(frame: Frame) -> Reading? {
     }
   }
 
+  // The status decides the warnings, and whether the time is half set.
+  claim (fails :not_set) == (4 <= frame[7] <= 7)
+  claim if succeeds and result is some(reading) {
+    frame[7] == (if reading.lost_time { 1 } else { 0 }) + if reading.battery_failed { 2 } else { 0 }
+  }
+
   prove every instants: [Time; 7] {
     if was_read_at(frame, instants) { is_sound(frame, instants) }
   } by {

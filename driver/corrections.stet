@@ -124,7 +124,8 @@ pub fn decode(bytes: [u8; 13]) -> Knowledge {
   estimate = decode_estimate(bytes)
 
   // A run can't be used without the estimate that set its trim.
-  if estimate is none and bytes.load_le64(0) != 0 { return Knowledge {} }
+  is_blank = bytes.load_le32(0) == 0 and bytes.load_le32(4) == 0
+  if estimate is none and not is_blank { return Knowledge {} }
   Knowledge {
     estimate,
     run: Time.of(bytes.load_le32(8)).map(since => Run { since, gained: i8.wrap(bytes[12]) }),

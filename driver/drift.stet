@@ -45,6 +45,7 @@ pub fn learn(known: Knowledge, chip_time: Time?, reference: Time) -> (Knowledge,
     result == (Knowledge { estimate: known.estimate, run: none }, :lost_time)
   }
 
+  claim if known.run is none { result.1 is :lost_time | :started }
   claim if result.1 is not :learned { result.0.estimate == known.estimate }
   claim if result.1 is :started | :implausible | :learned {
     result.0.run == Run { since: reference }

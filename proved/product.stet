@@ -26,6 +26,9 @@ pub unique type Product { pub readonly chip: AnyChip, driver: Driver }
     or @chip.state.is_wake_line_on()
     or (@is_alarm_saved() and will_ring_by(@chip.state, @saved_alarm()))
 
+  // A clock that's held can't ring, so then the wake line has to be on.
+  claim @alarm() == no_alarm or @chip.state.is_wake_line_on() or not @chip.state.is_held
+
   // **Never woken for nothing.** Once the product is idle, only setting an alarm can wake it.
   claim every method except [set_alarm] {
     if (old self).is_idle() { @is_idle() }
@@ -103,13 +106,12 @@ pub spec fn Product.is_idle(self) -> Bool {
   @alarm() == no_alarm and @chip.state.wake == 0 and @chip.state.alarm_state == 0
 }
 
-// The clock is counting, and the hardware is armed for the alarm's time of day.
+// The hardware is armed for the alarm's time of day. While it's held, the time may yet change.
 spec fn will_ring_by(state: State, alarm: Int) -> Bool {
-  not state.is_held
-    and state.alarm_state == armed
+  state.alarm_state == armed
     and state.alarm_matches(alarm)
-    and state.time < state.rings_at <= alarm
-    and state.alarm_matches(state.rings_at)
+    and (state.is_held
+      or (state.time < state.rings_at <= alarm and state.alarm_matches(state.rings_at)))
 }
 
 // The wake line is off, unless the alarm is due or its time of day has come round since `since`.
@@ -248,7 +250,6 @@ pub fn Product.set_time(edit self, time: Time) {
     unfold corrections.set_time
     unfold alarms.suspend
     unfold alarms.resume
-    unfold clock.read_clock
     unfold Record.load
     unfold Record.value
     unfold Record.save
@@ -278,6 +279,11 @@ pub fn Product.correct(edit self, reference: Time) -> Correction {
   proof {
     unfold Driver.correct
     unfold corrections.correct
+    unfold clock.hold
+    unfold clock.release
+    unfold clock.clear_stopped_flag
+    unfold clock.read_held_time
+    unfold clock.write_time
     unfold alarms.suspend
     unfold alarms.resume
     unfold clock.read_clock
