@@ -31,7 +31,12 @@ pub fn Driver.new() -> Driver { Driver { alarm: alarms.Alarm() } }
 
 // Returns a time that the chip held during the call. It takes one transfer, or two if the minute
 // changes during the first.
-pub fn Driver.now(self) -> Reading fails Problem uses bus.Bus { clock.read_clock() }
+pub fn Driver.now(self) -> Reading fails Problem uses bus.Bus {
+  // The caller gets the whole reading, so the claims about its warnings hold here too.
+  claim if succeeds { last clock.read_clock returned reading and result == reading }
+
+  clock.read_clock()
+}
 
 // Sets the time from a source that's right to the second, such as NTP or GPS, and learns from how
 // far the chip was out. Once corrections span four days, it trims the chip to cancel its drift.
