@@ -13,6 +13,9 @@
 - **Should a clock that was left half set keep the product awake?** It would never reach its alarm, so
   here the wake line stays on until the time is set or the alarm is canceled. A product that has no
   source of time has to cancel it, or run its battery down. The other choice is to sleep for good.
+- **Should an implausible correction start the next measurement?** Here it does, though it may be the
+  one that was wrong. A time that's 18 seconds out, and a right one five days later, teach a perfect
+  crystal 42 ppm. Waiting for the correction after it would avoid that, and delay learning by one.
 
 ## Rules that must always hold
 1. The time I'm given is one that the chip really held during my call, even at midnight on New Year's
@@ -51,5 +54,5 @@
   that read leaves the clock slow with no warning. So does one between the hold and the clearing of
   the stopped flag, or any before that clearing in `set_time` or on a half-set clock.
 - A drift record that makes no sense is learned again, by a new measurement. An alarm that makes none
-  fails with `garbled` until it's set or canceled. Damage that leaves a value in range isn't noticed.
+  fails with `garbled` until it's set or canceled.
 - A chip has one `Driver` at a time. Only that one remembers an alarm that a failed poll erased.

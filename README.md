@@ -41,8 +41,10 @@ fn main() {
 | `clear_battery_warning()` | Ends the battery warning | 1 |
 
 The counts are the usual ones. Check a time from outside with `rtc.Time.of(seconds)`. Every call can
-fail with a `Problem`, and can then be made again. The alarm and the drift are kept in the chip, so
-they survive a restart. demo/main.stet is a longer example: `stet build demo/main.stet -o tmp/demo`.
+fail with a `Problem`, and can then be made again, with a fresh time if it's `correct`. After
+`not_set`, set the time before you poll again, since a pending alarm keeps the wake line on until then.
+The alarm and the drift are kept in the chip, so they survive a restart. demo/main.stet is a longer
+example: `stet build demo/main.stet -o tmp/demo`.
 
 ## Providing a real bus
 **The operations of `Bus` may not wait.** The compiler refuses a provider that sleeps, runs a program
@@ -64,8 +66,8 @@ any history of calls, waits, restarts, stops and transfers that fail partway.
 - **An alarm fires at most once,** and stays pending until it fires, or is replaced or canceled. It
   can be lost in one way: a poll fails or loses power while the alarm is due, and the product restarts
   before another gets through. NOTES.md says why.
-- **A sleeping product is woken in time.** Whenever a pending alarm is due, the wake line is on. So it
-  is if the clock was left half set, and would never reach the alarm.
+- **A sleeping product is woken in time.** While an alarm is pending, the wake line is on whenever it's
+  due, and whenever the clock was left half set and so would never reach it.
 - **It isn't woken for nothing.** On a new chip, after a cancel, or after a poll that says `:idle`, the
   wake line stays off until `set_alarm` is called. Setting an alarm, or a poll that says `:waiting`,
   leaves it off unless the alarm is due or its time of day has just come. Changing the time only
@@ -106,7 +108,7 @@ no real hardware to try.
 - That a correction costs a healthy clock no ticks, at any bus speed that the chip allows, as long as
   there's no pause between its transfers.
 - That setting or correcting the time stores exactly the right time. The proofs only say that it's no
-  earlier than the one given.
+  earlier than the one given. A pause on the bus can leave it slow, and NOTES.md says when.
 - That a correction reports the chip's real error and keeps measurements within two seconds, and so
   that the estimate ends up near the crystal's real drift.
 - How old measurements are weighed against a new one, and which errors are implausible.
@@ -117,3 +119,4 @@ no real hardware to try.
 ## What's checked at run time
 A time, a status or a saved alarm that no working chip could hold fails with `garbled`, and so does a
 time that goes backward during a correction. A saved drift that's out of range is learned again.
+The records have no checksum, so damage that leaves a value in range isn't noticed.
