@@ -9,9 +9,9 @@ const start: Time = 1_800_000_000
 fn true_time(chip: Chip) -> Time { start + chip.elapsed.seconds() }
 
 // Each call has a new driver, so whatever is learned has to be kept in the chip.
-fn correct_after(edit chip: Chip, wait: Duration) -> Correction {
+fn correct_after(edit chip: Chip, wait: Duration, ahead: Int = 0) -> Correction {
   chip.pass(wait)
-  reference = true_time(chip)
+  reference = true_time(chip) + ahead
   with Bus = edit chip { Driver().correct(reference) }
 }
 
@@ -22,6 +22,14 @@ fn chip_error(edit chip: Chip) -> Int {
 
 fn is_near(correction: Correction, ppb: Int, within: Int) -> Bool {
   correction.drift_ppb is some(estimate) and (estimate - ppb).abs() <= within
+}
+
+// Returns a new chip whose first measurement has just begun.
+fn started_chip(crystal_error: CrystalError) -> Chip {
+  var chip = Chip(crystal_error)
+  expect correct_after(edit chip, 0s).lesson == :lost_time
+  expect correct_after(edit chip, 0s).lesson == :started
+  chip
 }
 
 // Returns a chip that's part of the way through a measurement.
@@ -261,6 +269,89 @@ test "a wrong correction sets the time but teaches nothing" {
     == Correction { error: -3600, lesson: :implausible, drift_ppb: none }
   expect correct_after(edit chip, 24h * 10)
     == Correction { error: 3600, lesson: :implausible, drift_ppb: none }
+}
+
+// GPS time is 18 seconds ahead of UTC.
+test "a time that was implausible doesn't spoil a perfect crystal" {
+  var chip = started_chip(0)
+  expect correct_after(edit chip, 1h, ahead: 18)
+    == Correction { error: -18, lesson: :implausible, drift_ppb: none }
+  reading = with Bus = edit chip { Driver().now() }
+  expect reading.time == true_time(chip) + 18 and not reading.lost_time
+
+  expect correct_after(edit chip, 24h * 5)
+    == Correction { error: 18, lesson: :started, drift_ppb: none }
+  chip.pass(24h * 30)
+  expect chip_error(edit chip).abs() <= 1
+}
+
+test "daily corrections measure from the one after an implausible time" {
+  var chip = started_chip(0)
+  expect correct_after(edit chip, 1h, ahead: 18).lesson == :implausible
+  expect correct_after(edit chip, 24h).lesson == :started
+  for _ in 2..=4 { expect correct_after(edit chip, 24h).lesson == :measuring }
+  correction = correct_after(edit chip, 24h)
+  expect correction.lesson == :learned and is_near(correction, 0, 6000)
+}
+
+test "the estimate and the trim outlast an implausible time and a restart" {
+  var chip = started_chip(20_000)
+  first = correct_after(edit chip, 24h * 30)
+  expect first.lesson == :learned and is_near(first, 20_000, 1000)
+  trim = chip.peek(9)
+
+  wrong = correct_after(edit chip, 24h, ahead: 120)
+  expect wrong.lesson == :implausible and wrong.drift_ppb == first.drift_ppb
+  expect chip.peek(9) == trim
+
+  next = correct_after(edit chip, 24h * 30)
+  expect next.lesson == :started and next.drift_ppb == first.drift_ppb
+  expect chip.peek(9) == trim
+
+  second = correct_after(edit chip, 24h * 30)
+  expect second.lesson == :learned and is_near(second, 20_000, 1000)
+}
+
+test "the time after an implausible one starts a measurement, whether it's right or wrong" {
+  var chip = started_chip(0)
+  for (ahead, lesson) in [
+    (18, Lesson.implausible),
+    (18, :started),
+    (0, :implausible),
+    (0, :started),
+  ] {
+    correction = correct_after(edit chip, 1h, ahead)
+    expect correction.lesson == lesson and correction.drift_ppb is none
+  }
+}
+
+test "a time from before the measurement began starts no other" {
+  var chip = started_chip(0)
+  expect correct_after(edit chip, 1h, ahead: -7200).lesson == :implausible
+  expect correct_after(edit chip, 1h).lesson == :started
+}
+
+test "a stop after an implausible time is still reported" {
+  var chip = started_chip(0)
+  expect correct_after(edit chip, 1h, ahead: 18).lesson == :implausible
+  chip.stop_for(1m)
+  expect correct_after(edit chip, 0s).lesson == :lost_time
+  expect correct_after(edit chip, 0s).lesson == :started
+}
+
+test "an implausible time that passes the alarm fires it" {
+  var chip = started_chip(0), driver = Driver()
+  now = true_time(chip)
+  with Bus = edit chip {
+    driver.set_alarm(now + 600)
+    expect driver.correct(now + 3600).lesson == :implausible
+  }
+
+  expect chip.is_wake_line_on()
+  with Bus = edit chip {
+    expect driver.poll_alarm() == :fired(now + 600)
+    expect driver.poll_alarm() == :idle
+  }
 }
 
 test "a record that makes no sense is learned again" {
