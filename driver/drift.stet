@@ -45,11 +45,14 @@ pub fn learn(known: Knowledge, chip_time: Time?, reference: Time) -> (Knowledge,
     result == (Knowledge { estimate: known.estimate, run: none }, :lost_time)
   }
 
-  claim if known.run is none { result.1 is :lost_time | :started }
-  claim if result.1 is not :learned { result.0.estimate == known.estimate }
-  claim if result.1 is :started | :implausible | :learned {
-    result.0.run == Run { since: reference }
+  // **Nor does an implausible time.** Nothing is kept that it could have affected.
+  claim if result.1 is :implausible {
+    result.0 == Knowledge { estimate: known.estimate, run: none }
   }
+
+  claim (result.1 is :started) == (known.run is none and chip_time is not none)
+  claim if result.1 is not :learned { result.0.estimate == known.estimate }
+  claim if result.1 is :started | :learned { result.0.run == Run { since: reference } }
 
   // No run starts here, since the stop may have gone on after the reference was taken.
   time = chip_time else return (Knowledge { ..known, run: none }, :lost_time)

@@ -9,7 +9,7 @@ import ../driver/alarms { Alarm }
 import ../driver/calendar { first_time, last_time }
 import ../driver/clock
 import ../driver/corrections
-import ../driver/drift { Knowledge, learn, trim_for }
+import ../driver/drift { Knowledge, Run, learn, trim_for }
 import ../driver/records { Record }
 import ../driver/transfers
 import ../rtc { AlarmState, Correction, Driver, Reading, Time }
@@ -55,6 +55,11 @@ pub unique type Product { pub readonly chip: AnyChip, driver: Driver }
   // The trim goes with the estimate, except while a change to the time is unfinished.
   claim @chip.state.is_held or @chip.state.trim == u8.wrap(trim_for(@saved_drift().estimate))
   claim every method except [set_time, correct] { @saved_drift() == (old self).saved_drift() }
+
+  // Only a correction starts a measurement.
+  claim every method except [correct] {
+    if (old self).saved_drift().run is none { @saved_drift().run is none }
+  }
 
   // **A stop is never measured.** No measurement outlasts a stop or starts during one, and
   // `correct` only learns from a measurement.
@@ -265,6 +270,18 @@ pub fn Product.correct(edit self, reference: Time) -> Correction {
   spec known = (old self).saved_drift()
 
   claim @saved_drift().estimate == known.estimate or (old self).is_measuring()
+
+  // **An implausible time is never measured.** It leaves the estimate, the trim and no measurement.
+  claim if succeeds and result.lesson is :implausible {
+    @saved_drift() == Knowledge { estimate: known.estimate, run: none }
+      and @chip.state.trim == old @chip.state.trim
+  }
+
+  // With no measurement, all that a correction can do is to start one from its own time.
+  claim if known.run is none and @saved_drift().run is some(run) { run == Run { since: reference } }
+  claim if known.run is none and succeeds {
+    result.lesson == if result.error is none { :lost_time } else { :started }
+  }
 
   // What's reported is what the chip's error teaches, and it has been saved.
   claim if succeeds {

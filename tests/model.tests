@@ -3,17 +3,26 @@
 import random
 import tasks
 import ../bus { Bus }
-import ../rtc { AlarmState, Driver, Time }
+import ../rtc { AlarmState, Correction, Driver, Time }
 import ../simulator { Chip, CrystalError }
 import ./helpers { at, chip_at, day }
 
 const start: Time = 1_830_297_590  // 2027-12-31 23:59:50
 
-type Call = now | correct | set_time | set_alarm | cancel_alarm | poll_alarm | clear_warning
+type Call =
+  | now
+  | correct
+  | mislead  // A correction with a time that's implausible.
+  | set_time
+  | set_alarm
+  | cancel_alarm
+  | poll_alarm
+  | clear_warning
 
 type Event =
   | call
   | poll
+  | correct
   | wait
   | wait_for_tick
   | sleep
@@ -36,6 +45,9 @@ type World {
 
   did_poll_fail: Bool = false,
   are_references_right: Bool = true,
+
+  // The last correction, if it was implausible and no other has been tried since.
+  doubted: Correction? = none,
 }
 
 // The time in the chip's registers, by std's calendar. It's none while the chip is held.
@@ -53,6 +65,7 @@ fn World.step(edit self) {
   match @pick(Event.all) {
     :call => @call(@pick(Call.all))
     :poll => @call(@pick([Call.poll_alarm, :poll_alarm, :correct, :set_alarm]))
+    :correct => @call(@pick([Call.correct, :correct, :mislead]))
     :wait => @chip.pass(@pick([300ms, 1s, 59s, 5h, 24h, 100h, 700h]))
     :wait_for_tick => @chip.pass(max(0s, @chip.until_tick() - @chip.byte_time * @rng.below(40)))
     :sleep => _ = @chip.sleep_until_woken()
@@ -68,6 +81,7 @@ fn World.step(edit self) {
       @alarms = [none]
       @is_idle = true
       @battery_warnings = [true]
+      @doubted = none
     }
   }
 
@@ -93,7 +107,7 @@ fn World.call(edit self, call: Call) {
     @chip.plan(:delay(@pick([1s, 20s, 60s])), skip)
 
     // If the chip is read late, the reference is no longer right, and no driver could know.
-    if call is :correct and skip <= 1 { @are_references_right = false }
+    if call is :correct | :mislead and skip <= 1 { @are_references_right = false }
   }
 
   was_held = held_time(@chip) is none
@@ -118,12 +132,11 @@ fn World.make_call(edit self, call: Call) {
         and earliest <= reading.time <= latest
       expect @battery_warnings.has(reading.battery_failed)
     }
-    :correct => {
-      reference = @true_time()
-      correction = with Bus = edit @chip { @driver.correct(reference) }
-      if correction.drift_ppb is some(ppb) and @are_references_right {
-        expect (ppb - @chip.crystal_error).abs() <= 6000
-      }
+    :correct => @correct(@true_time())
+    :mislead => {
+      // A wrong time that the driver doesn't doubt is allowed to spoil the estimate.
+      wrong = @true_time() + @pick([-400 * day, -7200, -18, -3, 3, 18, 120, 3600, 400 * day])
+      if is_implausible(@chip, wrong) { @correct(wrong) }
     }
     :set_time => with Bus = edit @chip { @driver.set_time(nearby) }
     :set_alarm => {
@@ -150,6 +163,31 @@ fn World.make_call(edit self, call: Call) {
       with Bus = edit @chip { @driver.clear_battery_warning() }
       @battery_warnings = [false]
     }
+  }
+}
+
+// Asks the driver, on a copy of the chip.
+fn is_implausible(take chip: Chip, reference: Time) -> Bool {
+  chip.forget_plans()
+  (with Bus = edit chip { Driver().correct(reference) }).lesson is :implausible
+}
+
+fn World.correct(edit self, reference: Time) {
+  doubted = @doubted.take()
+  trim = @chip.peek(9)
+  correction = with Bus = edit @chip { @driver.correct(reference) }
+  if correction.drift_ppb is some(ppb) and @are_references_right {
+    expect (ppb - @chip.crystal_error).abs() <= 6000
+  }
+
+  if doubted is some(earlier) {
+    expect correction.lesson == if correction.error is none { :lost_time } else { :started }
+    expect correction.drift_ppb == earlier.drift_ppb
+  }
+
+  if correction.lesson is :implausible {
+    expect @chip.peek(9) == trim
+    @doubted = correction
   }
 }
 
