@@ -13,9 +13,6 @@
 - **Should a clock that was left half set keep the product awake?** It would never reach its alarm, so
   here the wake line stays on until the time is set or the alarm is canceled. A product that has no
   source of time has to cancel it, or run its battery down. The other choice is to sleep for good.
-- **Should an implausible correction start the next measurement?** Here it does, though it may be the
-  one that was wrong. A time that's 18 seconds out, and a right one five days later, teach a perfect
-  crystal 42 ppm. Waiting for the correction after it would avoid that, and delay learning by one.
 
 ## Rules that must always hold
 1. The time I'm given is one that the chip really held during my call, even at midnight on New Year's
@@ -27,6 +24,8 @@
 6. If the backup battery ever failed, I'm warned until I clear the warning.
 7. With no alarm, nothing wakes my product. Setting the time only leaves the wake line on if the alarm
    is then due, or if the call is cut short.
+8. A correction that was reported as implausible never starts, adds to or completes a measurement of
+   drift.
 
 ## Other rules
 - `lost_time` lasts until the time is set or corrected. The time is still returned meanwhile, and
@@ -45,8 +44,12 @@
   time. The two warnings are the only sign of that.
 - Drift is only learned from corrections that span four days or more, however many come in between.
 - A stop, a `set_time` or an error beyond 200 ppm plus two seconds ends the measurement in progress,
-  and keeps the estimate. After a stop or a `set_time`, the next correction of a running clock starts
-  a new one. A new chip counts as stopped.
+  and keeps the estimate and the trim. So does a time from before the measurement began. The next
+  correction of a running clock starts a new one, however large its error. A new chip counts as stopped.
+- An implausible correction sets the time and reports the error like any other, and raises no warning.
+  If it fails it may still have ended the measurement, and a retry would then start the next.
+- A measurement that an earlier version saved carries on, since the record doesn't say whether it began
+  with an implausible time. `set_time` ends it.
 - Past measurements count for at most a year against a new one.
 - The trim reaches from -128 to 127 ppm. A crystal beyond that gets all there is.
 - A correction keeps the chip's fraction of a second, so the chip can be up to a second out after it.

@@ -46,6 +46,15 @@ fail with a `Problem`, and can then be made again, with a fresh time if it's `co
 The alarm and the drift are kept in the chip, so they survive a restart. demo/main.stet is a longer
 example: `stet build demo/main.stet -o tmp/demo`.
 
+## Wrong times
+If no crystal could explain a correction's error, it's reported as `implausible`. It still sets the
+clock, but it ends the measurement of drift and starts none. The next correction does that.
+
+**The driver can't notice every wrong time.** One that looks like drift can't be told from a right
+one, so it's learned from. Nor can the driver judge the time that starts a measurement, which includes
+the one after an implausible time. Either can leave a bad trim, so a doubtful source belongs with
+`set_time`.
+
 ## Providing a real bus
 **The operations of `Bus` may not wait.** The compiler refuses a provider that sleeps, runs a program
 such as `i2ctransfer`, reads a pipe or a file, or calls any operation that's declared with `within`.
@@ -74,6 +83,8 @@ any history of calls, waits, restarts, stops and transfers that fail partway.
   leaves it forced on if there's an alarm, and either that's due or the change failed.
 - **A stop is never measured.** No measurement outlasts a stop or starts during one, and the estimate
   only changes when a correction ends a measurement.
+- **An implausible time is never measured.** A correction that's reported so keeps the estimate and the
+  trim, and leaves no measurement. Only a later correction can start one, and from its own time.
 - **What's learned is kept.** A correction that succeeds has saved the drift that it reports.
   `set_time` keeps the estimate, even if it fails. The chip's trim is the one that best cancels the
   estimate, unless the clock was left half set.
@@ -111,6 +122,8 @@ no real hardware to try.
   earlier than the one given. A pause on the bus can leave it slow, and NOTES.md says when.
 - That a correction reports the chip's real error and keeps measurements within two seconds, and so
   that the estimate ends up near the crystal's real drift.
+- That an implausible correction raises no warning, and that the next one says `started`, and not
+  `lost_time`, if the clock has kept running.
 - How old measurements are weighed against a new one, and which errors are implausible.
 - That `clear_battery_warning` ends the warning, and that `lost_time` ends when the time is set.
 - That just one of several tasks that poll together fires the alarm.

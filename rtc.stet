@@ -40,6 +40,8 @@ pub fn Driver.now(self) -> Reading fails Problem uses bus.Bus {
 
 // Sets the time from a source that's right to the second, such as NTP or GPS, and learns from how
 // far the chip was out. Once corrections span four days, it trims the chip to cancel its drift.
+// A time that's `:implausible` is still set, but nothing is measured from it. A wrong one that
+// isn't noticed is learned from, so give a doubtful time to `set_time`.
 pub fn Driver.correct(edit self, reference: Time) -> Correction fails Problem uses bus.Bus {
   corrections.correct(reference)
 }

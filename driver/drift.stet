@@ -64,7 +64,8 @@ pub fn learn(known: Knowledge, chip_time: Time?, reference: Time) -> (Knowledge,
   gained = run.gained + (time - reference)
   crystal_micros = gained * 1_000_000 - trim_for(known.estimate) * span
   if span < 0 or crystal_micros.abs() > max_crystal_ppm * span + rounding_seconds * 1_000_000 {
-    return (restarted, :implausible)
+    // No run starts here either, since this may be the correction that was wrong.
+    return (Knowledge { ..known, run: none }, :implausible)
   }
 
   if span < min_span {

@@ -31,7 +31,7 @@ test "what the trim did isn't counted as drift" {
 test "a jump that no crystal explains teaches nothing" {
   (span, error) = each((10 * day, 3600), (10 * day, -175), (0, 3), (-1, 0), (-900 * day, 0))
   now = start + span
-  expect learn(fresh, now + error, now) == (Knowledge { run: Run { since: now } }, :implausible)
+  expect learn(fresh, now + error, now) == (Knowledge {}, :implausible)
 }
 
 test "a repeated correction changes nothing" {

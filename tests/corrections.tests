@@ -187,12 +187,12 @@ test "a correction that finds the chip right still saves what it learns, and tri
     == Correction { error: 0, lesson: :measuring, drift_ppb: 9259 }
 }
 
-test "a correction that finds the chip right still replaces an implausible measurement" {
+test "a correction that finds the chip right still ends an implausible measurement" {
   // Other code has set the chip back, to before the measurement began.
   var chip = chip_at(start - day)
   earlier = measuring_chip(0)
   chip.poke(16, List.filled_by(48, offset => earlier.peek(u8(16 + offset))))
-  for lesson in [Lesson.implausible, :measuring] {
+  for lesson in [Lesson.implausible, :started, :measuring] {
     expect (with Bus = edit chip { Driver().correct(start - day) })
       == Correction { error: 0, lesson, drift_ppb: none }
   }
@@ -268,7 +268,7 @@ test "a wrong correction sets the time but teaches nothing" {
   expect (with Bus = edit chip { Driver().correct(wrong) })
     == Correction { error: -3600, lesson: :implausible, drift_ppb: none }
   expect correct_after(edit chip, 24h * 10)
-    == Correction { error: 3600, lesson: :implausible, drift_ppb: none }
+    == Correction { error: 3600, lesson: :started, drift_ppb: none }
 }
 
 // GPS time is 18 seconds ahead of UTC.
@@ -329,6 +329,42 @@ test "a time from before the measurement began starts no other" {
   var chip = started_chip(0)
   expect correct_after(edit chip, 1h, ahead: -7200).lesson == :implausible
   expect correct_after(edit chip, 1h).lesson == :started
+}
+
+test "an implausible correction that's cut short anywhere doesn't spoil the estimate" {
+  var chip = measuring_chip(60_000)
+  has_alarm = each(true, false)
+  if has_alarm {
+    with Bus = edit chip { Driver().set_alarm(start + 400 * day) }
+  }
+
+  chip.plan(:cut(each(0, 1, 3, 13, 14)), skip: each(0..if has_alarm { 11 } else { 9 }))
+  wrong = true_time(chip) + 60
+  with Bus = edit chip { expect Driver().correct(wrong) fails :bus_failed }
+
+  for _ in 0..2 {
+    correction = correct_after(edit chip, 24h * 10)
+    expect correction.drift_ppb is none or is_near(correction, 60_000, 2400)
+  }
+
+  expect is_near(correct_after(edit chip, 24h * 10), 60_000, 2400)
+}
+
+test "any time can follow an implausible one, and neither takes more transfers" {
+  var chip = started_chip(0)
+  has_alarm = each(true, false)
+  if has_alarm {
+    with Bus = edit chip { Driver().set_alarm(last_time) }
+  }
+
+  // The clock would stop at the calendar's last second, so the first time stays short of it.
+  wrong = each(first_time, start + 18, last_time - 60)
+  next = each(first_time, start, wrong, last_time)
+  for (reference, lesson) in [(wrong, Lesson.implausible), (next, Lesson.started)] {
+    transfers = chip.transfers
+    with Bus = edit chip { expect Driver().correct(reference).lesson == lesson }
+    expect chip.transfers - transfers <= if has_alarm { 11 } else { 9 }
+  }
 }
 
 test "a stop after an implausible time is still reported" {
