@@ -1,24 +1,15 @@
 # Notes
 
 ## Open questions
-- **Does "ever failed" allow the battery warning to be cleared?** A new chip can't tell its first
-  power-up from a dead battery, so a warning that nothing clears would always be on. Here it survives
-  restarts and setting the time, and only `clear_battery_warning` ends it.
-- **Which way should "fires once" lean if the product loses power just as an alarm fires?** The chip
-  can't know whether the caller got to act. Here the alarm is erased before it's reported, so a power
-  cut in that instant loses it, and never repeats it. A bus failure alone does neither. But a failed
-  erase may have got through, so a restart before the next good poll is the same as that power cut.
-- **"Never early" by which clock?** Here it's the chip's, which is the only one that the driver has.
-  If the crystal runs fast, or a caller sets the time forward, the alarm comes forward with it.
-- **Should a clock that was left half set keep the product awake?** It would never reach its alarm, so
-  here the wake line stays on until the time is set or the alarm is canceled. A product that has no
-  source of time has to cancel it, or run its battery down. The other choice is to sleep for good.
+None.
 
 ## Rules that must always hold
 1. The time I'm given is one that the chip really held during my call, even at midnight on New Year's
    Eve, and never one that was only half set.
-2. My alarm never fires early.
-3. My alarm fires once, however far off it is, and whatever restarts or bus failures come first.
+2. My alarm never fires early, by the chip's clock.
+3. My alarm fires once, however far off it is, and whatever restarts or bus failures come first. It
+   may be lost to a power cut just as it fires, or to a failed poll and then a restart. It never fires
+   twice.
 4. If my product sleeps until the chip wakes it, it isn't left asleep past its alarm.
 5. Time spent with a stopped oscillator is never used to estimate drift.
 6. If the backup battery ever failed, I'm warned until I clear the warning.
@@ -28,17 +19,24 @@
    drift.
 
 ## Other rules
+- Only `clear_battery_warning` ends the battery warning, which survives restarts and setting the time.
+  A new chip has it on, since it can't tell its first power-up from a dead battery.
 - `lost_time` lasts until the time is set or corrected. The time is still returned meanwhile, and
   alarms go by it, so they're late by the length of the stop.
 - If setting the time is cut short, the clock may be left standing. Then `now`, `set_alarm` and a poll
   of a pending alarm fail with `not_set` until the time is set again.
+- A half-set clock with a pending alarm keeps the product awake, until the time is set or the alarm is
+  canceled. A product that has no source of time has to cancel it, or run its battery down.
 - The clock is held while the time is changed. If the bus pauses then, so that the hold lasts over a
   second, ticks can be lost. The call still succeeds, and the next reading has `lost_time`.
 - A call that fails may have taken effect. A `set_alarm` that fails leaves the old alarm or the new.
 - While there's an alarm, the wake line is on for the length of a change to the time.
 - If the bus fails during that or an alarm's call, or the product restarts, the chip may wake it
   needlessly, until a poll gets through.
-- An alarm whose time has passed, or that the time is set past, fires at the next poll.
+- An alarm whose time has passed, or that the time is set past, fires at the next poll. If the crystal
+  runs fast, the alarm comes forward with the clock.
+- An alarm is erased before it's reported, since the chip can't know whether the caller got to act. A
+  failed erase may have got through, so a restart before the next good poll can lose the alarm.
 - A distant alarm wakes the product once a day, at the alarm's time of day.
 - If the battery dies while the product is off, the alarm, the trim and the learned drift go with the
   time. The two warnings are the only sign of that.
