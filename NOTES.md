@@ -7,37 +7,48 @@ None.
 1. The time I'm given is one that the chip really held during my call, even at midnight on New Year's
    Eve, and never one that was only half set.
 2. My alarm never fires early, by the chip's clock.
-3. My alarm fires once, however far off it is, and whatever restarts or bus failures come first. It
-   may be lost to a power cut just as it fires, or to a failed poll and then a restart. It never fires
-   twice.
-4. If my product sleeps until the chip wakes it, it isn't left asleep past its alarm.
+3. My one-off alarm fires once, however far off it is, and whatever restarts or bus failures come
+   first. It may be lost to a power cut just as it fires, or to a failed poll and then a restart. It
+   never fires twice.
+4. If my product sleeps until the chip wakes it, it isn't left asleep past its alarm, or past any
+   occurrence of a repeating one.
 5. Time spent with a stopped oscillator is never used to estimate drift.
 6. If the backup battery ever failed, I'm warned until I clear the warning.
 7. With no alarm, nothing wakes my product. Setting the time only leaves the wake line on if the alarm
    is then due, or if the call is cut short.
 8. A correction that was reported as implausible never starts, adds to or completes a measurement of
    drift.
+9. A repeating alarm keeps to its schedule until I replace or cancel it, or the calendar ends. No
+   restart or bus failure stops it or shifts it.
+10. No occurrence fires early or twice, or both fires and is counted as missed.
 
 ## Other rules
 - Only `clear_battery_warning` ends the battery warning, which survives restarts and setting the time.
   A new chip has it on, since it can't tell its first power-up from a dead battery.
 - `lost_time` lasts until the time is set or corrected. The time is still returned meanwhile, and
   alarms go by it, so they're late by the length of the stop.
-- If setting the time is cut short, the clock may be left standing. Then `now`, `set_alarm` and a poll
-  of a pending alarm fail with `not_set` until the time is set again.
+- If setting the time is cut short, the clock may be left standing. Then `now`, setting an alarm and a
+  poll of a pending one fail with `not_set` until the time is set again.
 - A half-set clock with a pending alarm keeps the product awake, until the time is set or the alarm is
   canceled. A product that has no source of time has to cancel it, or run its battery down.
 - The clock is held while the time is changed. If the bus pauses then, so that the hold lasts over a
   second, ticks can be lost. The call still succeeds, and the next reading has `lost_time`.
-- A call that fails may have taken effect. A `set_alarm` that fails leaves the old alarm or the new.
+- A call that fails may have taken effect. If setting either kind of alarm fails, the old or the new is
+  left whole. A cancel that fails leaves it whole or gone.
 - While there's an alarm, the wake line is on for the length of a change to the time.
 - If the bus fails during that or an alarm's call, or the product restarts, the chip may wake it
   needlessly, until a poll gets through.
 - An alarm whose time has passed, or that the time is set past, fires at the next poll. If the crystal
   runs fast, the alarm comes forward with the clock.
-- An alarm is erased before it's reported, since the chip can't know whether the caller got to act. A
-  failed erase may have got through, so a restart before the next good poll can lose the alarm.
-- A distant alarm wakes the product once a day, at the alarm's time of day.
+- An alarm is erased or moved on before it's reported, since the chip can't know whether the caller got
+  to act. A write that failed may have got through, so a restart before the next good poll can lose
+  that one firing, with its count. With no restart, that poll answers as if the other wasn't made.
+- A distant alarm wakes the product once a day, at the time of day of its next occurrence.
+- A repeating alarm's interval is 1 to 31,622,400 seconds, or 1 to 12 months. Any other is refused.
+- Its occurrences are the first time and each whole number of intervals after it, up to the end of 2099.
+  Months keep the first time's day and time of day in UTC, and one that's too short uses its last day.
+- A poll fires once, for the latest occurrence that's due, and counts the other due ones as missed. None
+  of them comes again, even if the time is set back.
 - If the battery dies while the product is off, the alarm, the trim and the learned drift go with the
   time. The two warnings are the only sign of that.
 - Drift is only learned from corrections that span four days or more, however many come in between.
@@ -56,4 +67,4 @@ None.
   the stopped flag, or any before that clearing in `set_time` or on a half-set clock.
 - A drift record that makes no sense is learned again, by a new measurement. An alarm that makes none
   fails with `garbled` until it's set or canceled.
-- A chip has one `Driver` at a time. Only that one remembers an alarm that a failed poll erased.
+- A chip has one `Driver` at a time. Only that one remembers a firing that a failed poll took away.
