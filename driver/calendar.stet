@@ -1,4 +1,5 @@
-// Converts between whole seconds and the decimal digits in the chip's time registers.
+// Converts between whole seconds and the decimal digits in the chip's time registers, and counts
+// months.
 
 pub const first_time = 946_684_800   // 2000-01-01 00:00:00
 pub const last_time = 4_102_444_799  // 2099-12-31 23:59:59
@@ -17,6 +18,11 @@ type Month = Int where 1 <= it <= 12
 
 // The number of days since 2000-01-01.
 type DayNumber = Int where 0 <= it < 25 * days_per_four_years
+
+// The number of months since January 2000.
+pub type MonthNumber = Int where 0 <= it < 1200
+
+pub type DayOfMonth = Int where 1 <= it <= 31
 
 data Date { year: TwoDigits, month: Month, day: TwoDigits }
 
@@ -51,6 +57,23 @@ pub fn from_digits(digits: Digits) -> Time? {
   })
 
   first_time + days * seconds_per_day + hour * 3600 + minute * 60 + second
+}
+
+pub fn month_of(time: Time) -> MonthNumber {
+  date = to_date((time - first_time) / seconds_per_day)
+  date.year * 12 + date.month - 1
+}
+
+pub fn day_of(time: Time) -> DayOfMonth { to_date((time - first_time) / seconds_per_day).day }
+
+// Moves a time to a day of another month, or to that month's last day if it's too short. The time
+// of day stays.
+pub fn move_to(time: Time, month: MonthNumber, day: DayOfMonth) -> Time {
+  year = month / 12
+  start = days_before_month(year, month % 12 + 1)
+  end = days_before_month(year, month % 12 + 2)
+  days = days_before_year(year) + min(start + day, end) - 1
+  first_time + days * seconds_per_day + time % seconds_per_day
 }
 
 // Whether these digits are the second, minute and hour of `time`.
