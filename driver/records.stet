@@ -1,12 +1,15 @@
 // Keeps a small value in the chip's memory, so that a write that's cut short leaves the old one.
 //
-// A record has two slots, each a value and then a mark. The first slot is current while the marks
-// are equal, and otherwise the second is. A save writes the spare slot in one transfer, whose last
-// byte is the mark that makes it current. A new chip's record is all zeros.
+// A record has two slots, each a value and then a mark. The first slot is current while the
+// marks' lowest bits are equal, and otherwise the second is. A save writes the spare slot in one
+// transfer, whose last byte is the mark that makes it current. A new chip's record is all zeros.
+//
+// The rest of a mark is a tag, which is saved along with the value. Earlier versions left it at 0.
 
 import ./transfers { read_registers, write_registers }
 
 pub type Address = u8 where 16 <= it < 64
+pub type Tag = u8 where it < 128
 
 // It's unique because a second save would write over the current slot.
 pub unique type Record<size> { address: Address, memory: [u8; 2 * size + 2] } where size <= 23
@@ -19,43 +22,55 @@ pub fn Record.load<size>(address: Address) -> Record<size> {
 
 pub fn Record.value<size>(self) -> [u8; size] { current_value<size>(@memory) }
 
-pub fn Record.save<size>(take self, value: [u8; size]) {
-  (offset, slot) = plan_save<size>(@memory, value)
+pub fn Record.tag<size>(self) -> Tag { current_tag<size>(@memory) }
+
+pub fn Record.save<size>(take self, value: [u8; size], tag: Tag = 0) {
+  (offset, slot) = plan_save<size>(@memory, value, tag)
   write_registers(@address + u8(offset), slot)
+}
+
+fn is_first_current<size>(memory: [u8; 2 * size + 2]) -> Bool {
+  memory[size] % 2 == memory[2 * size + 1] % 2
+}
+
+fn current_tag<size>(memory: [u8; 2 * size + 2]) -> Tag {
+  memory[if is_first_current<size>(memory) { size } else { 2 * size + 1 }] / 2
 }
 
 fn current_value<size>(memory: [u8; 2 * size + 2]) -> [u8; size] {
   claim result[..]
-    == if memory[size] == memory[2 * size + 1] {
+    == if memory[size] % 2 == memory[2 * size + 1] % 2 {
       memory[..size]
     } else {
       memory[size + 1..2 * size + 1]
     }
 
-  offset = if memory[size] == memory[2 * size + 1] { 0 } else { size + 1 }
+  offset = if is_first_current<size>(memory) { 0 } else { size + 1 }
   var value = [u8(0); size]
   value.copy_from(memory[offset..offset + size])
   value
 }
 
 // Returns where the spare slot starts, and what to write there.
-fn plan_save<size>(memory: [u8; 2 * size + 2], value: [u8; size]) -> (Size, [u8; size + 1]) {
-  claim result.1[..size] == value
-  claim if memory[size] == memory[2 * size + 1] {
-    result.0 == size + 1 and result.1[size] != memory[size]
+fn plan_save<size>(
+  memory: [u8; 2 * size + 2],
+  value: [u8; size],
+  tag: Tag,
+) -> (Size, [u8; size + 1]) {
+  claim result.1[..size] == value and result.1[size] / 2 == tag
+  claim if memory[size] % 2 == memory[2 * size + 1] % 2 {
+    result.0 == size + 1 and result.1[size] % 2 != memory[size] % 2
   } else {
-    result.0 == 0 and result.1[size] == memory[2 * size + 1]
+    result.0 == 0 and result.1[size] % 2 == memory[2 * size + 1] % 2
   }
 
-  first_mark = memory[size]
-  second_mark = memory[2 * size + 1]
-  (offset, mark) = if first_mark == second_mark {
-    (size + 1, first_mark ^ 1)
+  (offset, bit) = if is_first_current<size>(memory) {
+    (size + 1, 1 - memory[size] % 2)
   } else {
-    (0, second_mark)
+    (0, memory[2 * size + 1] % 2)
   }
 
-  var slot = [mark; size + 1]
+  var slot = [tag * 2 + bit; size + 1]
   slot[..size].copy_from(value)
   (offset, slot)
 }
@@ -65,12 +80,18 @@ fn plan_save<size>(memory: [u8; 2 * size + 2], value: [u8; size]) -> (Size, [u8;
 pub fn value_after_save<size>(
   take memory: [u8; 2 * size + 2],
   value: [u8; size],
+  tag: Tag,
   stored: Size,
-) -> [u8; size] {
+) -> ([u8; size], Tag) {
   require stored <= size + 1
-  claim result == if stored == size + 1 { value } else { current_value<size>(old memory) }
+  claim result
+    == if stored == size + 1 {
+      (value, tag)
+    } else {
+      (current_value<size>(old memory), current_tag<size>(old memory))
+    }
 
-  (offset, slot) = plan_save<size>(memory, value)
+  (offset, slot) = plan_save<size>(memory, value, tag)
   memory[offset..offset + stored].copy_from(slot[..stored])
-  current_value<size>(memory)
+  (current_value<size>(memory), current_tag<size>(memory))
 }

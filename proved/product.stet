@@ -75,7 +75,7 @@ pub unique type Product { pub readonly chip: AnyChip, driver: Driver }
 // isn't in the claims too.
 pub spec fn Product.saved_alarm(self) -> Int {
   memory = @chip.state.memory
-  if memory[4] == memory[9] { memory.load_le32(0) } else { memory.load_le32(5) }
+  if memory[4] % 2 == memory[9] % 2 { memory.load_le32(0) } else { memory.load_le32(5) }
 }
 
 // The alarm that has yet to fire.
@@ -94,7 +94,7 @@ pub spec fn Product.is_alarm_saved(self) -> Bool { @alarm() == @saved_alarm() }
 pub spec fn Product.saved_drift(self) -> Knowledge {
   m = @chip.state.memory
   corrections.decode(
-    if m[23] == m[37] {
+    if m[23] % 2 == m[37] % 2 {
       [m[10], m[11], m[12], m[13], m[14], m[15], m[16], m[17], m[18], m[19], m[20], m[21], m[22]]
     } else {
       [m[24], m[25], m[26], m[27], m[28], m[29], m[30], m[31], m[32], m[33], m[34], m[35], m[36]]
