@@ -11,6 +11,7 @@ import ./driver/calendar
 import ./driver/clock
 import ./driver/corrections
 import ./driver/drift
+import ./driver/schedules { Schedule }
 import ./driver/transfers
 import ./bus
 
@@ -20,6 +21,8 @@ pub type Time = calendar.Time
 
 pub type Reading = clock.Reading
 pub type AlarmState = alarms.AlarmState
+pub type Interval = schedules.Interval
+pub type BadInterval = schedules.BadInterval
 pub type Correction = corrections.Correction
 pub type Lesson = drift.Lesson
 pub type Problem = transfers.Problem
@@ -57,14 +60,26 @@ pub fn Driver.clear_battery_warning(edit self) fails Problem uses bus.Bus {
   clock.clear_battery_flag()
 }
 
-// Sets the alarm, in place of any other. If its time has passed, the wake line comes on at once.
-pub fn Driver.set_alarm(edit self, at: Time) fails Problem uses bus.Bus { @alarm.set(at) }
+// Sets a one-off alarm, in place of any other. If its time has passed, the wake line comes on at
+// once.
+pub fn Driver.set_alarm(edit self, at: Time) fails Problem uses bus.Bus {
+  @alarm.set(Schedule { next: at })
+}
+
+// Sets an alarm for `first` and each whole number of intervals after it, in place of any other.
+// Months keep the day and the time of day, in UTC, and one that's too short uses its last day. An
+// interval that's out of range is refused before any transfer.
+pub fn Driver.set_repeating_alarm(edit self, first: Time, interval: Interval)
+    fails Problem | BadInterval uses bus.Bus {
+  @alarm.set(schedules.repeating(first, interval))
+}
 
 pub fn Driver.cancel_alarm(edit self) fails Problem uses bus.Bus { @alarm.cancel() }
 
-// Fires the alarm if it's due, and otherwise arms the chip to wake the product again. Call it
-// whenever the wake line is on. Extra calls do no harm, so a product that stays on can just poll.
+// Fires the alarm if it's due, and arms the chip to wake the product for whatever is to come. Call
+// it whenever the wake line is on. Extra calls do no harm, so a product that stays on can just
+// poll.
 pub fn Driver.poll_alarm(edit self) -> AlarmState fails Problem uses bus.Bus { @alarm.poll() }
 
 // This is for the claims in proved/.
-internal spec fn Driver.unreported_alarm(self) -> Time? { @alarm.unreported_time() }
+internal spec fn Driver.unreported_alarm(self) -> Schedule? { @alarm.unreported_schedule() }

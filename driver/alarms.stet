@@ -2,40 +2,58 @@
 //
 // The alarm's date is kept in the chip's memory, so it outlives the program. The hardware is armed
 // for the alarm's time of day, and again after each ring, until the date comes. A ring is only a
-// reason to look: the time alone decides whether the alarm fires.
+// reason to look: the time alone decides whether the alarm fires. A repeating alarm is kept as its
+// next occurrence and its interval, and the poll that fires it moves it on.
 //
 // The wake line is forced on before anything changes, and is only let go once the hardware is armed
 // or there's no alarm. So wherever a call is cut short, the product isn't left asleep.
 
 import ../bus { Bus }
-import ./calendar { Time, to_digits }
+import ./calendar { DayOfMonth, Time, to_digits }
 import ./clock { read_clock }
 import ./records { Record }
-import ./transfers { Problem, alarm_record, read_registers, wake_register, write_registers }
+import ./schedules { Months, Repeat, Schedule, Seconds }
+import ./transfers {
+  Problem, alarm_record, interval_slots, read_registers, wake_register, write_registers,
+}
 
 pub type AlarmState =
   | idle           // There's no alarm.
-  | waiting(Time)  // The alarm for this time hasn't fired yet.
-  | fired(Time)    // The alarm for this time fires now, and won't be reported again.
+  | waiting(Time)  // The alarm, or its next occurrence, is for this time and hasn't fired yet.
+  | fired(Time)    // The one-off alarm for this time fires now, and won't be reported again.
+
+  // A repeating alarm fires for its latest occurrence that's due, and this many before that were
+  // missed. None of them will be reported again.
+  | fired_repeating(Time, Size)
 
 pub unique type Alarm {
-  // An alarm that we tried to erase, in order to fire it. A write that fails may still have got
-  // through, and then this is the only copy.
-  unreported: Time? = none,
+  // An alarm that we tried to erase or move on, in order to fire it. A write that fails may still
+  // have got through, and then this is the only copy.
+  unreported: Schedule? = none,
 }
 
 pub fn Alarm.new() -> Alarm { Alarm {} }
 
-pub spec fn Alarm.unreported_time(self) -> Time? { @unreported }
+pub spec fn Alarm.unreported_schedule(self) -> Schedule? { @unreported }
 
-pub fn Alarm.set(edit self, at: Time) {
+// A repeating alarm that's unreported outranks whatever the chip holds, until a save gets through.
+// A one-off alarm only counts if the chip has none.
+fn Alarm.pending(self, stored: Schedule?) -> Schedule? {
+  @unreported_repeating() else stored else @unreported
+}
+
+fn Alarm.unreported_repeating(self) -> Schedule? {
+  if @unreported is some(schedule) and schedule.repeats() { schedule } else { none }
+}
+
+pub fn Alarm.set(edit self, schedule: Schedule) {
   claim before save(_, _) { force_wake_line returned _ }
 
   record = load()
   force_wake_line()
-  save(record, at)
+  save(record, schedule)
   @unreported = none
-  arm(at)
+  arm(schedule.next)
 }
 
 pub fn Alarm.cancel(edit self) {
@@ -46,53 +64,71 @@ pub fn Alarm.cancel(edit self) {
 
 pub fn Alarm.poll(edit self) -> AlarmState {
   // **Never early,** and never kept waiting once it's due.
-  claim if succeeds and result is :fired(at) { last read_clock returned now and now.time >= at }
+  claim if succeeds and result is :fired(at) | :fired_repeating(at, _) {
+    any read_clock() returned now { now.time >= at }
+  }
+
   claim if succeeds and result is :waiting(at) {
     any read_clock() returned now { now.time < at }
   }
 
-  // The result is about the alarm that's stored, or else the one that's unreported.
+  // The result is about the alarm that's stored, or the one that's unreported.
   claim if succeeds {
-    last stored_time returned stored and match result {
-      :idle => stored is none and old @unreported is none
-      :waiting(at) | :fired(at) => at == (stored else old @unreported)
+    last read_schedule returned stored and match (old self).pending(stored) {
+      none => result is :idle
+      some(schedule) => result == :waiting(schedule.next)
+        or if schedule.repeats() {
+          result is :fired_repeating(_, _)
+        } else {
+          result == :fired(schedule.next)
+        }
     }
   }
 
-  // **Once.** An alarm that fires has been erased and forgotten. One that may have been erased
-  // without firing is remembered.
+  // **Once.** A one-off alarm that fires has been erased and forgotten, and a repeating one has
+  // been moved on. One that may have been erased without firing is remembered.
   claim if succeeds and result is :fired(_) { erase returned _ and @unreported is none }
-  claim if succeeds and result is not :fired(_) { erase never called }
+  claim if succeeds and result is :fired_repeating(_, _) {
+    (save returned _ or erase returned _) and @unreported is none
+  }
+
+  claim if succeeds and result is :idle | :waiting(_) { erase never called }
   claim if fails and erase called { @unreported is not none }
 
   // This is read before the time. If it's armed now and the alarm isn't due later, it will ring.
   hardware = read_registers<5>(wake_register)
   record = load()
-  stored = stored_time(record)
-  at = stored else @unreported else {
+  stored = read_schedule(record)
+  schedule = @pending(stored) else {
     if hardware != off { turn_off() }
     return :idle
   }
 
-  if read_clock().time < at {
-    if stored is none {
-      @set(at)  // The time was set back before an erased alarm could be reported.
-    } else if hardware != armed_for(at, is_forced: false) {
-      arm(at)
+  now = read_clock().time
+  if now < schedule.next {
+    if stored is none or @unreported_repeating() is not none {
+      @set(schedule)  // The time was set back before an unreported alarm could be reported.
+    } else if hardware != armed_for(schedule.next, is_forced: false) {
+      arm(schedule.next)
     }
 
-    return :waiting(at)
+    return :waiting(schedule.next)
   }
 
-  // Erasing comes before reporting, so that no restart can make the alarm fire again.
-  @unreported = at
-  erase(record)
+  // Saving comes before reporting, so that no restart can make an occurrence fire again. The wake
+  // line is on meanwhile, since the alarm is due.
+  firing = schedule.fire(now)
+  @unreported = schedule
+  if firing.rest is some(rest) { save(record, rest) } else { erase(record) }
   @unreported = none
 
-  // The alarm is gone from the chip, so it has to be reported now. If this fails, the wake line
-  // stays on, and the next poll turns it off.
-  turn_off() catch _ {}
-  :fired(at)
+  // The firing is gone from the chip, so it has to be reported now. If this fails, the wake line
+  // stays on, and the next poll finishes the job.
+  {
+    if firing.rest is some(rest) { arm(rest.next) } else { turn_off() }
+  } catch _ {}
+
+  if schedule.repeats() { :fired_repeating(firing.at, firing.missed) } else { :fired(firing.at) }
 }
 
 // Call this before the clock is held, since the hardware only rings at a tick. If there's an alarm,
@@ -110,10 +146,34 @@ pub fn resume(suspended: Time?, time: Time) {
   if suspended is some(at) and time < at { release_wake_line() }
 }
 
-// The record holds the alarm's time, or 0 if there's none.
+// The record holds the time of the next occurrence, or 0 if there's no alarm. A repeating alarm
+// also has an interval, in one of two slots, and the record's tag says which.
 fn load() -> Record<4> { Record<4>.load(alarm_record) }
 
-fn save(take record: Record<4>, at: Time) { record.save(u32(at).le_bytes()) }
+const first_slot = 1
+const second_slot = 2
+
+fn slot_address(tag: u8) -> u8 {
+  if tag == first_slot { interval_slots } else { interval_slots + 4 }
+}
+
+// The interval goes in the spare slot, so the record's last byte switches to the whole new
+// schedule.
+fn save(take record: Record<4>, schedule: Schedule) {
+  tag: u8 = if not schedule.repeats() {
+    0
+  } else if record.tag() == first_slot {
+    second_slot
+  } else {
+    first_slot
+  }
+
+  if schedule.repeats() {
+    write_registers(slot_address(tag), encode(schedule.repeat).le_bytes())
+  }
+
+  record.save(u32(schedule.next).le_bytes(), tag)
+}
 
 fn erase(take record: Record<4>) {
   claim if succeeds { last Bus.write(_, slot) returned :done and slot.le32(0) == 0 }
@@ -121,9 +181,35 @@ fn erase(take record: Record<4>) {
   record.save([0; 4])
 }
 
-fn stored_time(record: Record<4>) -> Time? {
+fn read_schedule(record: Record<4>) -> Schedule? {
   seconds = record.value().load_le32(0)
-  if seconds == 0 { none } else { Time.of(seconds) else fail Problem.garbled }
+  if seconds == 0 { return none }
+
+  next = Time.of(seconds) else fail Problem.garbled
+  if record.tag() != first_slot and record.tag() != second_slot { return Schedule { next } }
+
+  interval = read_registers<4>(slot_address(record.tag())).load_le32(0)
+  Schedule { next, repeat: decode(interval) else fail Problem.garbled }
+}
+
+// A slot holds a number of seconds, or else this plus 256 times the months plus the day. It's 0 in
+// a chip that has never had a repeating alarm.
+const in_months = 0x8000_0000
+
+fn encode(repeat: Repeat) -> u32 {
+  claim decode(result) == repeat
+
+  match repeat {
+    :never_again => 0
+    :seconds(count) => u32(count)
+    :months(count, day) => u32(in_months + count * 256 + day)
+  }
+}
+
+pub fn decode(interval: u32) -> Repeat? {
+  if interval == 0 { return :never_again }
+  if interval < in_months { return :seconds(try Seconds.of(interval)) }
+  :months(try Months.of((interval - in_months) / 256), try DayOfMonth.of(interval % 256))
 }
 
 // The wake register, the alarm time and the alarm state.

@@ -11,6 +11,7 @@ pub const wake_register: u8 = 10
 // Where the driver's records are in the chip's memory.
 pub const alarm_record: u8 = 16
 pub const drift_record: u8 = 26
+pub const interval_slots: u8 = 54
 
 pub type Problem =
   | bus_failed  // A transfer failed. The call may have taken effect, and is safe to repeat.

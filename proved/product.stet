@@ -80,8 +80,8 @@ pub spec fn Product.saved_alarm(self) -> Int {
 
 // The alarm that has yet to fire.
 pub spec fn Product.alarm(self) -> Int {
-  if @saved_alarm() == no_alarm and @driver.unreported_alarm() is some(at) {
-    at
+  if @saved_alarm() == no_alarm and @driver.unreported_alarm() is some(schedule) {
+    schedule.next
   } else {
     @saved_alarm()
   }

@@ -1,6 +1,5 @@
 import time
-import ../driver/schedules { Interval }
-import ../rtc { Time }
+import ../rtc { Interval, Time }
 import ../simulator { Chip, CrystalError }
 
 pub const day = 86_400

@@ -206,6 +206,7 @@ fn World.check_poll(edit self, state: AlarmState, before: Time?) {
       expect @alarms.has(alarm) and held_time(@chip) is some(time) and time >= alarm
       @alarms = [none]
     }
+    :fired_repeating(_, _) => panic("no repeating alarm was set")
   }
 }
 

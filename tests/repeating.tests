@@ -1,0 +1,230 @@
+import ../bus { Bus }
+import ../driver/calendar { first_time, last_time }
+import ../rtc { AlarmState, BadInterval, Driver, Interval, Time }
+import ../simulator { Chip }
+import ./helpers { at, chip_at, day }
+
+const start: Time = 1_803_859_200  // 2027-03-01 00:00:00
+
+// Reads a time on the first day, such as "00:15".
+fn today(text: Str) -> Time { at("2027-03-01T{text}:00Z") }
+
+// Returns a chip whose alarm is for 00:15 and every 900 seconds.
+fn logger_chip() -> Chip {
+  var chip = chip_at(start)
+  with Bus = edit chip { Driver().set_repeating_alarm(today("00:15"), :seconds(900)) }
+  chip
+}
+
+// Polls at each wake, and returns the next `count` firings, or fewer if the product sleeps for
+// good. Each has to come on its second, with none missed.
+fn next_firings(
+  edit chip: Chip,
+  edit driver: Driver,
+  count: Size,
+  restarts: Bool = false,
+) -> List<Time> {
+  var firings = List<Time>()
+  while firings.size < count and chip.sleep_until_woken() {
+    with Bus = edit chip {
+      state = driver.poll_alarm()
+      if state is :fired_repeating(_, missed) { expect missed == 0 }
+      if state is :fired(time) | :fired_repeating(time, _) {
+        expect driver.now().time == time
+        firings.push(time)
+      }
+    }
+
+    expect not chip.is_wake_line_on()
+    if restarts { driver = Driver() }
+  }
+
+  firings
+}
+
+test "a logger keeps to its schedule, and is told of a gap" with Bus = logger_chip() {
+  expect Bus.sleep_until_woken()
+  Bus.pass(7s)
+  expect Driver().poll_alarm() == :fired_repeating(today("00:15"), 0) and not Bus.is_wake_line_on()
+
+  var driver = Driver()
+  expect Bus.sleep_until_woken() and Bus.elapsed == 30m
+  expect driver.poll_alarm() == :fired_repeating(today("00:30"), 0)
+
+  Bus.pass(3h + 5m - Bus.elapsed)
+  expect driver.poll_alarm() == :fired_repeating(today("03:00"), 9)
+  expect driver.poll_alarm() == :waiting(today("03:15"))
+}
+
+test "a month that's too short uses its last day, and later ones go back" {
+  (months, time, dates) = each(
+    (1, "23", ["2027-12-31", "2028-01-31", "2028-02-29", "2028-03-31", "2028-04-30"]),
+    (12, "06", ["2028-02-29", "2029-02-28", "2030-02-28", "2031-02-28", "2032-02-29"]),
+  )
+  expected = dates.map(date => at("{date}T{time}:00:00Z"))
+  var chip = chip_at(start), driver = Driver()
+  with Bus = edit chip { driver.set_repeating_alarm(expected[0], :months(months)) }
+  expect next_firings(edit chip, edit driver, 5, restarts: each(false, true)) == expected
+}
+
+test "the product is woken at each occurrence, and otherwise once a day at most"
+    with Bus = chip_at(start) {
+  seconds = each(1, 900, day - 1, day, day + 1, 3 * day / 2, 7 * day, 366 * day)
+  Driver().set_repeating_alarm(start + 5, :seconds(seconds))
+  var fired = 0, last_idle_wake = -24h
+  while fired < 5 {
+    expect not Bus.is_wake_line_on() and Bus.sleep_until_woken()
+    woken = Bus.elapsed
+    next: Time = start + 5 + fired * seconds
+    if woken == 1s * (next - start) {
+      expect Driver().poll_alarm() == :fired_repeating(next, 0)
+      fired += 1
+    } else {
+      expect Driver().poll_alarm() == :waiting(next) and woken - last_idle_wake >= 24h
+      last_idle_wake = woken
+    }
+  }
+}
+
+test "an occurrence that comes due during the poll before it isn't slept through" {
+  var chip = chip_at(start), driver = Driver()
+  with Bus = edit chip { driver.set_repeating_alarm(start, :seconds(1)) }
+  chip.pass(chip.until_tick() - chip.byte_time * each(21..=60))
+  with Bus = edit chip {
+    expect driver.poll_alarm() == :fired_repeating(start, 0)
+    expect Bus.sleep_until_woken() and driver.poll_alarm() == :fired_repeating(start + 1, 0)
+  }
+}
+
+test "occurrences don't come again if the time is set back, and are due if it's set past them"
+    with Bus = chip_at(start) {
+  var driver = Driver()
+  is_rough = each(true, false)
+  driver.set_repeating_alarm(today("06:00"), :seconds(86_400))
+  expect Bus.sleep_until_woken() and driver.poll_alarm() == :fired_repeating(today("06:00"), 0)
+
+  if is_rough { driver.set_time(today("05:00")) } else { _ = driver.correct(today("05:00")) }
+  Bus.pass(1h)
+  expect driver.poll_alarm() == :waiting(at("2027-03-02T06:00:00Z"))
+
+  later = at("2027-03-11T12:00:00Z")
+  if is_rough { driver.set_time(later) } else { _ = driver.correct(later) }
+  expect Bus.is_wake_line_on()
+  expect driver.poll_alarm() == :fired_repeating(at("2027-03-11T06:00:00Z"), 9)
+}
+
+test "a wrong time far ahead silences the alarm until it's set again" with Bus = logger_chip() {
+  var driver = Driver()
+  driver.set_time(start + 1000 * day)
+  expect driver.poll_alarm() == :fired_repeating(start + 1000 * day, 95_999)
+  driver.set_time(start)
+  expect driver.poll_alarm() == :waiting(start + 1000 * day + 900)
+
+  driver.set_repeating_alarm(today("00:15"), :seconds(900))
+  expect driver.poll_alarm() == :waiting(today("00:15"))
+}
+
+test "there's no alarm once the calendar's last occurrence has fired" {
+  noon = at("2099-12-31T12:00:00Z")
+  (now, first, interval, latest, missed) = each<(Time, Time, Interval, Time, Size)>(
+    (noon, at("2099-12-30T12:00:00Z"), Interval.seconds(86_400), noon, 1),
+    (last_time, first_time, :seconds(1), last_time, 3_155_759_999),
+    (last_time, at("2000-01-31T00:00:00Z"), :months(1), at("2099-12-31T00:00:00Z"), 1199),
+  )
+  var chip = chip_at(now), driver = Driver()
+  with Bus = edit chip {
+    driver.set_repeating_alarm(first, interval)
+    expect Bus.is_wake_line_on() and driver.poll_alarm() == :fired_repeating(latest, missed)
+    expect not Bus.sleep_until_woken() and driver.poll_alarm() == :idle
+  }
+}
+
+test "an interval that's out of range changes nothing" with Bus = logger_chip() {
+  var driver = Driver()
+  transfers = Bus.transfers
+  interval = each(
+    Interval.seconds(0),
+    :seconds(-1),
+    :seconds(31_622_401),
+    :seconds(Int.max_value()),
+    :months(0),
+    :months(13),
+    :months(Int.min_value()),
+  )
+  expect driver.set_repeating_alarm(start, interval) fails BadInterval { .. }
+  expect Bus.transfers == transfers and driver.poll_alarm() == :waiting(today("00:15"))
+}
+
+test "a repeating alarm can be canceled" with Bus = logger_chip() {
+  var driver = Driver()
+  driver.cancel_alarm()
+  expect driver.poll_alarm() == :idle
+  Bus.pass(48h)
+  expect not Bus.sleep_until_woken()
+}
+
+test "either kind of alarm replaces the other, and starts afresh" with Bus = logger_chip() {
+  var driver = Driver()
+  Bus.pass(15m)
+  expect driver.poll_alarm() == :fired_repeating(today("00:15"), 0)
+  driver.set_alarm(today("00:15"))
+  expect driver.poll_alarm() == :fired(today("00:15")) and driver.poll_alarm() == :idle
+
+  driver.set_alarm(today("00:20"))
+  driver.set_repeating_alarm(start, :seconds(900))
+  expect driver.poll_alarm() == :fired_repeating(today("00:15"), 1)
+  expect driver.poll_alarm() == :waiting(today("00:30"))
+}
+
+test "a stop makes the occurrences late, and a dead battery takes them" with Bus = logger_chip() {
+  Bus.stop_for(1h)
+  expect Bus.sleep_until_woken() and Bus.elapsed == 1h + 15m
+  expect Driver().poll_alarm() == :fired_repeating(today("00:15"), 0)
+  Bus.drain_battery()
+  expect Driver().poll_alarm() == :waiting(today("00:30"))
+  Bus.lose_all_power()
+  expect Driver().poll_alarm() == :idle
+}
+
+test "a half-set clock keeps the product awake, and then the schedule goes on"
+    with Bus = logger_chip() {
+  var driver = Driver()
+  Bus.plan(:cut(3), skip: 7)
+  expect driver.set_time(today("09:00")) fails :bus_failed
+  expect driver.poll_alarm() fails :not_set
+  expect Bus.is_wake_line_on()
+  driver.set_time(today("00:31"))
+  expect driver.poll_alarm() == :fired_repeating(today("00:30"), 1)
+}
+
+test "an interval that makes no sense is reported, and can be replaced" with Bus = logger_chip() {
+  var driver = Driver()
+  Bus.poke(54, [each(0x7f, 0x80, 0xff); 8])
+  driver.set_time(start + 5)
+  expect driver.poll_alarm() fails :garbled
+  driver.set_repeating_alarm(start, :months(1))
+  expect driver.poll_alarm() == :fired_repeating(start, 0)
+}
+
+test "each call takes the transfers that README.md gives, on the slowest bus"
+    with Bus = chip_at(start) {
+  var driver = Driver(), counts = List<Int>()
+  Bus.byte_time = 1s / 28
+  for step in 0..8 {
+    transfers = Bus.transfers
+    match step {
+      0 => driver.set_repeating_alarm(start + 10, each(Interval.seconds(2 * day), :months(1)))
+      1 | 2 | 3 => _ = driver.poll_alarm()
+      4 => driver.set_time(start + 60)
+      5 => _ = driver.correct(start + 120)
+      6 => _ = driver.now()
+      else => driver.cancel_alarm()
+    }
+
+    counts.push(Bus.transfers - transfers)
+    if step == 1 or step == 2 { expect Bus.sleep_until_woken() }
+  }
+
+  // The polls have nothing to do, fire, and arm the hardware for another day.
+  expect counts == [7, 4, 9, 7, 10, 11, 1, 3]
+}
