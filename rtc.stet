@@ -46,13 +46,13 @@ pub fn Driver.now(self) -> Reading fails Problem uses bus.Bus {
 // A time that's `:implausible` is still set, but nothing is measured from it. A wrong one that
 // isn't noticed is learned from, so give a doubtful time to `set_time`.
 pub fn Driver.correct(edit self, reference: Time) -> Correction fails Problem uses bus.Bus {
-  corrections.correct(reference)
+  corrections.correct(reference, @alarm)
 }
 
 // Sets the time from a rough source, such as a person, and learns nothing from it. It works
 // whatever state the chip is in.
 pub fn Driver.set_time(edit self, time: Time) fails Problem uses bus.Bus {
-  corrections.set_time(time)
+  corrections.set_time(time, @alarm)
 }
 
 // Ends the `battery_failed` warning, as nothing else does. Call it once a new battery is in.

@@ -57,8 +57,11 @@ pub fn Alarm.set(edit self, schedule: Schedule) {
 }
 
 pub fn Alarm.cancel(edit self) {
-  @unreported = none
+  // A repeating alarm is remembered until it's erased. Otherwise a failure could leave it running,
+  // but without its unreported firing.
+  @unreported = @unreported_repeating()
   erase(load())
+  @unreported = none
   turn_off()
 }
 
@@ -134,8 +137,17 @@ pub fn Alarm.poll(edit self) -> AlarmState {
 // Call this before the clock is held, since the hardware only rings at a tick. If there's an alarm,
 // it's armed with the wake line forced on, and returned for `resume`. One that makes no sense is
 // left for a poll to report, so that the time can still be set.
-pub fn suspend() -> Time? {
-  at = try Time.of(load().value().load_le32(0))
+pub fn Alarm.suspend(self) -> Time? {
+  stored = Time.of(load().value().load_le32(0))
+
+  // A restart would swap an unreported alarm for the stored one, so wake for the earlier of them.
+  unreported = @unreported_repeating()?.next
+  at = if stored is some(a) and unreported is some(b) {
+    min(a, b)
+  } else {
+    try (stored else unreported)
+  }
+
   write_registers(wake_register, armed_for(at, is_forced: true))
   at
 }

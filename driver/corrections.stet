@@ -5,7 +5,7 @@
 //
 // A hold that lasts over a second can lose ticks, so all that can be done outside it is.
 
-import ./alarms
+import ./alarms { Alarm }
 import ./calendar { Time, last_time }
 import ./clock { clear_stopped_flag, hold, read_clock, release }
 import ./drift { DriftPpb, Estimate, Knowledge, Lesson, Run, Weight, learn, trim_for }
@@ -22,7 +22,7 @@ pub data Correction {
   drift_ppb: Int?,
 }
 
-pub fn set_time(time: Time) {
+pub fn set_time(time: Time, alarm: Alarm) {
   // The evidence of a stop is only cleared inside a hold, which only ends once the run is dropped.
   claim before clear_stopped_flag() { hold returned _ }
   claim before save(_, value) { decode(value).run is none }
@@ -33,13 +33,13 @@ pub fn set_time(time: Time) {
 
   record = Record<13>.load(drift_record)
   known = decode(record.value())
-  alarm = alarms.suspend()
+  suspended = alarm.suspend()
   hold()
   clear_stopped_flag()
-  finish_change(record, Knowledge { ..known, run: none }, time, alarm)
+  finish_change(record, Knowledge { ..known, run: none }, time, suspended)
 }
 
-pub fn correct(reference: Time) -> Correction {
+pub fn correct(reference: Time, alarm: Alarm) -> Correction {
   // **A stop is never measured.** Only a time that the chip vouches for is learned from.
   claim before learn(_, chip_time, _) {
     if chip_time is some(time) {
@@ -72,7 +72,7 @@ pub fn correct(reference: Time) -> Correction {
   error = chip_time.map(time => time - reference)
 
   if error != 0 or lesson is not :measuring {
-    alarm = alarms.suspend()
+    suspended = alarm.suspend()
     hold()
 
     // The flag is only cleared once it's been seen, so that a stop during this call isn't hidden.
@@ -82,18 +82,18 @@ pub fn correct(reference: Time) -> Correction {
     ticks = if reading is some(earlier) { clock.read_held_time() - earlier.time } else { 0 }
     if ticks < 0 { fail Problem.garbled }
     time = min(reference + ticks, last_time)  // The chip itself stops there.
-    finish_change(record, known, time, alarm)
+    finish_change(record, known, time, suspended)
   }
 
   Correction { error, lesson, drift_ppb: known.estimate?.ppb }
 }
 
-fn finish_change(take record: Record<13>, known: Knowledge, time: Time, alarm: Time?) {
+fn finish_change(take record: Record<13>, known: Knowledge, time: Time, suspended: Time?) {
   save(record, encode(known))
   write_registers(trim_register, [u8.wrap(trim_for(known.estimate))])
   clock.write_time(time)
   release()
-  alarms.resume(alarm, time)
+  alarms.resume(suspended, time)
 }
 
 // The claims above name this function, since they can't read a generic method's arguments.

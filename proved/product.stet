@@ -253,7 +253,7 @@ pub fn Product.set_time(edit self, time: Time) {
   proof {
     unfold Driver.set_time
     unfold corrections.set_time
-    unfold alarms.suspend
+    unfold Alarm.suspend
     unfold alarms.resume
     unfold Record.load
     unfold Record.value
@@ -302,7 +302,7 @@ pub fn Product.correct(edit self, reference: Time) -> Correction {
     unfold clock.clear_stopped_flag
     unfold clock.read_held_time
     unfold clock.write_time
-    unfold alarms.suspend
+    unfold Alarm.suspend
     unfold alarms.resume
     unfold clock.read_clock
     unfold Record.load

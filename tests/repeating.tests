@@ -228,3 +228,159 @@ test "each call takes the transfers that README.md gives, on the slowest bus"
   // The polls have nothing to do, fire, and arm the hardware for another day.
   expect counts == [7, 4, 9, 7, 10, 11, 1, 3]
 }
+
+// A poll that fires makes nine transfers, of ten bytes at most. The sixth is the save.
+test "a poll that's cut short anywhere neither repeats a firing nor stops the schedule" {
+  var chip = logger_chip(), driver = Driver()
+  expect chip.sleep_until_woken()
+  (skip, stored, restarts) = (each(0..9), each(0..=10), each(false, true))
+  chip.plan(:cut(stored), skip)
+  state = with Bus = edit chip {
+    some(driver.poll_alarm()) catch :bus_failed { none }
+  }
+
+  expect state == if skip <= 5 { none } else { :fired_repeating(today("00:15"), 0) }
+  if restarts { driver = Driver() }
+
+  is_lost = restarts and skip == 5 and stored >= 5
+  if state is none and not is_lost {
+    expect next_firings(edit chip, edit driver, 1) == [today("00:15")]
+  }
+
+  expect next_firings(edit chip, edit driver, 2) == [today("00:30"), today("00:45")]
+}
+
+// Returns a logger whose poll for 00:15 has just failed, in a save that may have got through.
+fn after_failed_poll(stored: Size) -> (Chip, Driver) {
+  var chip = logger_chip(), driver = Driver()
+  expect chip.sleep_until_woken()
+  chip.plan(:cut(stored), skip: 5)
+  with Bus = edit chip { expect driver.poll_alarm() fails :bus_failed }
+  (chip, driver)
+}
+
+test "a poll after some that failed answers as if they'd never been made" {
+  var chip = logger_chip(), driver = Driver()
+  with Bus = edit chip {
+    for wait in [15m, 20m][..each(1, 2)] {
+      Bus.pass(wait)
+      Bus.plan(:cut(each(0..=10)), skip: each(0..=5))
+      expect driver.poll_alarm() fails :bus_failed
+    }
+
+    Bus.pass(50m - Bus.elapsed)
+    expect driver.poll_alarm() == :fired_repeating(today("00:45"), 2)
+    expect Driver().poll_alarm() == :waiting(today("01:00"))
+  }
+}
+
+test "a change of time after a failed poll doesn't leave the product asleep" {
+  var (chip, driver) = after_failed_poll(each(0, 5))
+  time = today(each("00:10", "00:15", "00:20"))
+  with Bus = edit chip {
+    if each(true, false) { driver.set_time(time) } else { _ = driver.correct(time) }
+    expect Bus.is_wake_line_on() == (time >= today("00:15"))
+    expect Bus.sleep_until_woken() and driver.now().time == max(time, today("00:15"))
+    expect driver.poll_alarm() == :fired_repeating(today("00:15"), 0)
+  }
+}
+
+test "an unreported occurrence waits again if the time is set back, and is saved again" {
+  var (chip, driver) = after_failed_poll(5)
+  with Bus = edit chip {
+    driver.set_time(start)
+    expect driver.poll_alarm() == :waiting(today("00:15"))
+  }
+
+  driver = Driver()
+  expect next_firings(edit chip, edit driver, 2) == [today("00:15"), today("00:30")]
+}
+
+test "a failed poll doesn't lose the calendar's last occurrence" with Bus = chip_at(last_time - 9) {
+  var driver = Driver()
+  driver.set_repeating_alarm(last_time - 70, :seconds(60))
+  Bus.plan(:cut(5), skip: 4)
+  expect driver.poll_alarm() fails :bus_failed
+  driver.set_time(last_time - 5)
+  expect Bus.is_wake_line_on() and driver.poll_alarm() == :fired_repeating(last_time - 10, 1)
+  expect driver.poll_alarm() == :idle
+}
+
+test "a replacement that's cut short anywhere leaves one whole schedule" {
+  var chip = logger_chip(), driver = Driver()
+
+  // Each save moves to the other slots.
+  if each(false, true) {
+    with Bus = edit chip { driver.set_repeating_alarm(today("00:15"), :seconds(900)) }
+  }
+
+  repeats = each(true, false)
+  (skip, stored) = (each(0..if repeats { 7 } else { 6 }), each(0..=10))
+  chip.plan(:cut(stored), skip)
+  with Bus = edit chip {
+    if repeats {
+      expect driver.set_repeating_alarm(today("00:20"), :seconds(3600)) fails :bus_failed
+    }
+
+    if not repeats { expect driver.set_alarm(today("00:20")) fails :bus_failed }
+  }
+
+  expected: List<Str> = if (skip, stored) < (if repeats { 3 } else { 2 }, 5) {
+    ["00:15", "00:30", "00:45"]
+  } else if repeats {
+    ["00:20", "01:20", "02:20"]
+  } else {
+    ["00:20"]
+  }
+
+  driver = Driver()
+  expect next_firings(edit chip, edit driver, 3) == expected.map(today)
+}
+
+test "a one-off alarm stays one-off if a repeating one is cut short before its save" {
+  var chip = logger_chip(), driver = Driver()
+  with Bus = edit chip {
+    driver.set_alarm(today("00:10"))
+    Bus.plan(:cut(each(0..=4)), skip: each(0..=3))
+    expect driver.set_repeating_alarm(today("00:20"), :months(1)) fails :bus_failed
+  }
+
+  expect next_firings(edit chip, edit driver, 2) == [today("00:10")]
+}
+
+test "a cancel that's cut short anywhere leaves the schedule whole or gone" {
+  var chip = logger_chip(), driver = Driver()
+  (skip, stored) = (each(0..3), each(0..=10))
+  chip.plan(:cut(stored), skip)
+  with Bus = edit chip { expect Driver().cancel_alarm() fails :bus_failed }
+  expect next_firings(edit chip, edit driver, 2)
+    == if (skip, stored) >= (1, 5) { [] } else { [today("00:15"), today("00:30")] }
+}
+
+test "a cancel or a replacement that fails after a failed poll doesn't drop just that firing" {
+  var (chip, driver) = after_failed_poll(5)
+  cancels = each(true, false)
+  chip.plan(:cut(each(0..=5)), skip: each(0..if cancels { 2 } else { 4 }))
+  with Bus = edit chip {
+    if cancels { expect driver.cancel_alarm() fails :bus_failed }
+    if not cancels {
+      expect driver.set_repeating_alarm(start + 60, :months(1)) fails :bus_failed
+    }
+
+    if each(true, false) { driver.set_time(start) }
+  }
+
+  expect next_firings(edit chip, edit driver, 2) == [today("00:15"), today("00:30")]
+}
+
+test "whichever schedule a restart leaves after two failures, the product is woken for it" {
+  var (chip, driver) = after_failed_poll(5)
+  chip.plan(:cut(5), skip: 3)
+  with Bus = edit chip {
+    expect driver.set_repeating_alarm(today("00:05"), :seconds(60)) fails :bus_failed
+    driver.set_time(start)
+  }
+
+  driver = Driver()
+  expect next_firings(edit chip, edit driver, 2) == [today("00:05"), today("00:06")]
+}
