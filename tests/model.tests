@@ -3,9 +3,9 @@
 import random
 import tasks
 import ../bus { Bus }
-import ../rtc { AlarmState, Correction, Driver, Time }
+import ../rtc { AlarmState, BadInterval, Correction, Driver, Interval, Time }
 import ../simulator { Chip, CrystalError }
-import ./helpers { at, chip_at, day }
+import ./helpers { at, chip_at, day, plain_occurrence }
 
 const start: Time = 1_830_297_590  // 2027-12-31 23:59:50
 
@@ -15,6 +15,7 @@ type Call =
   | mislead  // A correction with a time that's implausible.
   | set_time
   | set_alarm
+  | set_repeating_alarm
   | cancel_alarm
   | poll_alarm
   | clear_warning
@@ -31,19 +32,51 @@ type Event =
   | drain_battery
   | lose_all_power
 
+// An alarm as it was set, and how many of its occurrences have gone.
+data Alarm { first: Time, interval: Interval?, done: Int = 0 }
+
+fn Alarm.occurrence(self, index: Int) -> Time? {
+  if @interval is some(interval) { return plain_occurrence(@first, interval, index) }
+  if index == 0 { @first } else { none }
+}
+
+fn Alarm.next(self) -> Time { @occurrence(@done) else panic("the alarm is over") }
+
+// Returns what a poll at `now` says, and what it leaves.
+fn Alarm.poll(self, now: Time) -> (AlarmState, Alarm?) {
+  if now < @next() { return (:waiting(@next()), self) }
+
+  // Search for the latest that's due.
+  var latest = @done
+  for bit in reverse 0..32 {
+    if @occurrence(latest + (1 << bit)) is some(time) and time <= now { latest += 1 << bit }
+  }
+
+  time = Alarm { ..self, done: latest }.next()
+  state: AlarmState = if @interval is none {
+    :fired(time)
+  } else {
+    :fired_repeating(time, latest - @done)
+  }
+
+  (state, @occurrence(latest + 1).map(_ => Alarm { ..self, done: latest + 1 }))
+}
+
 type World {
   chip: Chip,
   driver: Driver = Driver(),
   rng: random.Rng,
 
   // A call that fails may or may not take effect, so the model keeps each value that's possible.
-  alarms: List<Time?> = [none],
+  alarms: List<Alarm?> = [none],
   battery_warnings: List<Bool> = [false],
 
   // There's no alarm, and no call that failed can have left the hardware armed.
   is_idle: Bool = true,
 
-  did_poll_fail: Bool = false,
+  // What's left of each alarm if a restart loses the firing of a poll that failed.
+  losses: List<Alarm?> = [],
+
   are_references_right: Bool = true,
 
   // The last correction, if it was implausible and no other has been tried since.
@@ -64,7 +97,8 @@ fn World.true_time(self) -> Time { start + @chip.elapsed.seconds() }
 fn World.step(edit self) {
   match @pick(Event.all) {
     :call => @call(@pick(Call.all))
-    :poll => @call(@pick([Call.poll_alarm, :poll_alarm, :correct, :set_alarm]))
+    :poll =>
+      @call(@pick([Call.poll_alarm, :poll_alarm, :correct, :set_alarm, :set_repeating_alarm]))
     :correct => @call(@pick([Call.correct, :correct, :mislead]))
     :wait => @chip.pass(@pick([300ms, 1s, 59s, 5h, 24h, 100h, 700h]))
     :wait_for_tick => @chip.pass(max(0s, @chip.until_tick() - @chip.byte_time * @rng.below(40)))
@@ -93,7 +127,7 @@ fn World.restart(edit self) {
   @driver = Driver()
 
   // A poll that failed stands for a power cut as the alarm fired, which is the one way to lose it.
-  if @did_poll_fail { @alarms.push(none) }
+  for rest in replace(edit @losses, []) { @alarms.push_unique(rest) }
 }
 
 fn World.call(edit self, call: Call) {
@@ -139,23 +173,33 @@ fn World.make_call(edit self, call: Call) {
       if is_implausible(@chip, wrong) { @correct(wrong) }
     }
     :set_time => with Bus = edit @chip { @driver.set_time(nearby) }
-    :set_alarm => {
-      @alarms.push(nearby)
-      @is_idle = false
-      with Bus = edit @chip { @driver.set_alarm(nearby) }
-      @alarms = [nearby]
-      @did_poll_fail = false
+    :set_alarm => @set_alarm(Alarm { first: nearby, interval: none })
+    :set_repeating_alarm => {
+      interval = @pick([
+        Interval.seconds(1),
+        :seconds(900),
+        :seconds(day),
+        :seconds(day + 1),
+        :seconds(5 * day),
+        :months(1),
+        :months(5),
+      ])
+      @set_alarm(Alarm { first: nearby, interval })
     }
     :cancel_alarm => {
       @alarms.push(none)
       with Bus = edit @chip { @driver.cancel_alarm() }
       @alarms = [none]
+      @losses = []
       @is_idle = true
     }
     :poll_alarm => {
-      @did_poll_fail = true
-      state = with Bus = edit @chip { @driver.poll_alarm() }
-      @did_poll_fail = false
+      state = with Bus = edit @chip { @driver.poll_alarm() } catch problem {
+        for (_, rest) in @possible_polls(before) { @losses.push_unique(rest) }
+        fail problem
+      }
+
+      @losses = []
       @check_poll(state, before)
     }
     :clear_warning => {
@@ -164,6 +208,23 @@ fn World.make_call(edit self, call: Call) {
       @battery_warnings = [false]
     }
   }
+}
+
+fn World.set_alarm(edit self, alarm: Alarm) {
+  @alarms.push(alarm)
+  @is_idle = false
+  with Bus = edit @chip {
+    if alarm.interval is some(interval) {
+      @driver.set_repeating_alarm(alarm.first, interval) catch BadInterval(_) {
+        panic("it's in range")
+      }
+    } else {
+      @driver.set_alarm(alarm.first)
+    }
+  }
+
+  @alarms = [alarm]
+  @losses = []
 }
 
 // Asks the driver, on a copy of the chip.
@@ -191,22 +252,25 @@ fn World.correct(edit self, reference: Time) {
   }
 }
 
+// What each possible alarm would say and leave, at each time that the poll could have read.
+fn World.possible_polls(self, before: Time?) -> List<(AlarmState, Alarm?)> {
+  var polls = List<(AlarmState, Alarm?)>()
+  if @alarms.has(none) { polls.push((:idle, none)) }
+  if before is some(earliest) and held_time(@chip) is some(latest) {
+    for alarm in @alarms.filter_map(alarm => alarm) {
+      for now in earliest..=latest { polls.push_unique(alarm.poll(now)) }
+    }
+  }
+
+  polls
+}
+
 fn World.check_poll(edit self, state: AlarmState, before: Time?) {
-  match state {
-    :idle => {
-      expect @alarms.has(none) and not @chip.is_wake_line_on()
-      @alarms = [none]
-      @is_idle = true
-    }
-    :waiting(alarm) => {
-      expect @alarms.has(alarm) and before is some(time) and time < alarm
-      @alarms = [alarm]
-    }
-    :fired(alarm) => {
-      expect @alarms.has(alarm) and held_time(@chip) is some(time) and time >= alarm
-      @alarms = [none]
-    }
-    :fired_repeating(_, _) => panic("no repeating alarm was set")
+  @alarms = @possible_polls(before).filter(poll => poll.0 == state).map(poll => poll.1)
+  expect not @alarms.is_empty()
+  if state is :idle {
+    expect not @chip.is_wake_line_on()
+    @is_idle = true
   }
 }
 
@@ -216,7 +280,7 @@ fn World.check_wake_up(self) {
   var sleeper = copy @chip
   expect sleeper.sleep_until_woken()
   expect held_time(sleeper) is some(woken)
-    and @alarms.any(alarm => alarm is some(time) and woken <= time)
+    and @alarms.any(alarm => alarm is some(pending) and woken <= pending.next())
 }
 
 // With no alarm, a product that went to sleep now would never be woken.
@@ -245,14 +309,22 @@ SharedChip is Bus {
 // A call never waits, so tasks can't get between its transfers.
 test "of several tasks that poll together, just one fires the alarm"
     with Bus = SharedChip { chip: chip_at(start) } {
-  Driver().set_alarm(start)
+  repeats = each(false, true)
+  if repeats {
+    Driver().set_repeating_alarm(start, :seconds(900))
+  } else {
+    Driver().set_alarm(start)
+  }
+
+  fired: AlarmState = if repeats { :fired_repeating(start, 0) } else { :fired(start) }
+  later: AlarmState = if repeats { :waiting(start + 900) } else { :idle }
   simulate(only: [], () => {
     states = tasks.map([1, 2, 3], _ => {
       _ = tasks.sleep(1s)
       Driver().poll_alarm()
     })
 
-    expect states.count(state => state == :fired(start)) == 1
-    expect states.count(state => state == :idle) == 2
+    expect states.count(state => state == fired) == 1
+    expect states.count(state => state == later) == 2
   })
 }
