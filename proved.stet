@@ -1,10 +1,17 @@
 // This file is only here for its proofs, and the package's users can't import it.
 import ./bus { Bus }
 import ./driver/records { Tag }
-import ./rtc { Driver, Time }
+import ./rtc { Driver, Interval, Time }
 
 // Every call that the driver offers, apart from `clear_battery_warning`.
-pub type Call = now | correct(Time) | set_time(Time) | set_alarm(Time) | cancel_alarm | poll_alarm
+pub type Call =
+  | now
+  | correct(Time)
+  | set_time(Time)
+  | set_alarm(Time)
+  | set_repeating_alarm(Time, Interval)
+  | cancel_alarm
+  | poll_alarm
 
 pub fn make_call(edit driver: Driver, call: Call) {
   // **The battery warning stays.** No write has a 1 for bit 1 of the status, which is register 7.
@@ -22,6 +29,7 @@ pub fn make_call(edit driver: Driver, call: Call) {
     :correct(reference) => _ = driver.correct(reference)
     :set_time(time) => driver.set_time(time)
     :set_alarm(at) => driver.set_alarm(at)
+    :set_repeating_alarm(first, interval) => driver.set_repeating_alarm(first, interval)
     :cancel_alarm => driver.cancel_alarm()
     :poll_alarm => _ = driver.poll_alarm()
   }

@@ -7,6 +7,8 @@
 //
 // The wake line is forced on before anything changes, and is only let go once the hardware is armed
 // or there's no alarm. So wherever a call is cut short, the product isn't left asleep.
+//
+// Several helpers are only `pub` so that the proofs in proved/ can open them.
 
 import ../bus { Bus }
 import ./calendar { DayOfMonth, Time, to_digits }
@@ -38,11 +40,11 @@ pub spec fn Alarm.unreported_schedule(self) -> Schedule? { @unreported }
 
 // A repeating alarm that's unreported outranks whatever the chip holds, until a save gets through.
 // A one-off alarm only counts if the chip has none.
-fn Alarm.pending(self, stored: Schedule?) -> Schedule? {
+pub fn Alarm.pending(self, stored: Schedule?) -> Schedule? {
   @unreported_repeating() else stored else @unreported
 }
 
-fn Alarm.unreported_repeating(self) -> Schedule? {
+pub fn Alarm.unreported_repeating(self) -> Schedule? {
   if @unreported is some(schedule) and schedule.repeats() { schedule } else { none }
 }
 
@@ -67,7 +69,8 @@ pub fn Alarm.cancel(edit self) {
 
 pub fn Alarm.poll(edit self) -> AlarmState {
   // **Never early,** and never kept waiting once it's due.
-  claim if succeeds and result is :fired(at) | :fired_repeating(at, _) {
+  claim if succeeds and result is :fired(at) { last read_clock returned now and now.time >= at }
+  claim if succeeds and result is :fired_repeating(at, _) {
     any read_clock() returned now { now.time >= at }
   }
 
@@ -109,12 +112,14 @@ pub fn Alarm.poll(edit self) -> AlarmState {
 
   now = read_clock().time
   if now < schedule.next {
+    // The time was set back before an unreported alarm could be reported. The wake line is still on
+    // or armed for it, so it's safe to save.
     if stored is none or @unreported_repeating() is not none {
-      @set(schedule)  // The time was set back before an unreported alarm could be reported.
-    } else if hardware != armed_for(schedule.next, is_forced: false) {
-      arm(schedule.next)
+      save(record, schedule)
+      @unreported = none
     }
 
+    if hardware != armed_for(schedule.next, is_forced: false) { arm(schedule.next) }
     return :waiting(schedule.next)
   }
 
@@ -160,18 +165,18 @@ pub fn resume(suspended: Time?, time: Time) {
 
 // The record holds the time of the next occurrence, or 0 if there's no alarm. A repeating alarm
 // also has an interval, in one of two slots, and the record's tag says which.
-fn load() -> Record<4> { Record<4>.load(alarm_record) }
+pub fn load() -> Record<4> { Record<4>.load(alarm_record) }
 
 const first_slot = 1
 const second_slot = 2
 
-fn slot_address(tag: u8) -> u8 {
+pub fn slot_address(tag: u8) -> u8 {
   if tag == first_slot { interval_slots } else { interval_slots + 4 }
 }
 
 // The interval goes in the spare slot, so the record's last byte switches to the whole new
 // schedule.
-fn save(take record: Record<4>, schedule: Schedule) {
+pub fn save(take record: Record<4>, schedule: Schedule) {
   tag: u8 = if not schedule.repeats() {
     0
   } else if record.tag() == first_slot {
@@ -187,13 +192,13 @@ fn save(take record: Record<4>, schedule: Schedule) {
   record.save(u32(schedule.next).le_bytes(), tag)
 }
 
-fn erase(take record: Record<4>) {
+pub fn erase(take record: Record<4>) {
   claim if succeeds { last Bus.write(_, slot) returned :done and slot.le32(0) == 0 }
 
   record.save([0; 4])
 }
 
-fn read_schedule(record: Record<4>) -> Schedule? {
+pub fn read_schedule(record: Record<4>) -> Schedule? {
   seconds = record.value().load_le32(0)
   if seconds == 0 { return none }
 
@@ -219,6 +224,8 @@ fn encode(repeat: Repeat) -> u32 {
 }
 
 pub fn decode(interval: u32) -> Repeat? {
+  claim (result == :never_again) == (interval == 0)
+
   if interval == 0 { return :never_again }
   if interval < in_months { return :seconds(try Seconds.of(interval)) }
   :months(try Months.of((interval - in_months) / 256), try DayOfMonth.of(interval % 256))
@@ -234,7 +241,7 @@ fn armed_for(at: Time, is_forced: Bool) -> Hardware {
   [if is_forced { 1 } else { 0 }, digits[0], digits[1], digits[2], 1]
 }
 
-fn arm(at: Time) {
+pub fn arm(at: Time) {
   // The wake line is only let go if the alarm still wasn't due after the hardware was armed.
   claim before read_clock() { write_registers returned _ }
   claim before release_wake_line() { last read_clock returned now and now.time < at }
@@ -245,8 +252,8 @@ fn arm(at: Time) {
   if read_clock().time < at { release_wake_line() }
 }
 
-fn turn_off() { write_registers(wake_register, off) }
+pub fn turn_off() { write_registers(wake_register, off) }
 
-fn force_wake_line() { write_registers(wake_register, [1]) }
+pub fn force_wake_line() { write_registers(wake_register, [1]) }
 
-fn release_wake_line() { write_registers(wake_register, [0]) }
+pub fn release_wake_line() { write_registers(wake_register, [0]) }

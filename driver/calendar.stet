@@ -69,11 +69,42 @@ pub fn day_of(time: Time) -> DayOfMonth { to_date((time - first_time) / seconds_
 // Moves a time to a day of another month, or to that month's last day if it's too short. The time
 // of day stays.
 pub fn move_to(time: Time, month: MonthNumber, day: DayOfMonth) -> Time {
+  claim month_of(result) == month
+  claim day_of(result) == min(day, days_in(month))
+  claim result % 86_400 == time % 86_400
+
   year = month / 12
   start = days_before_month(year, month % 12 + 1)
   end = days_before_month(year, month % 12 + 2)
   days = days_before_year(year) + min(start + day, end) - 1
+  spec date = Date { year, month: month % 12 + 1, day: min(day, days_in(month)) }
+  prove from_date(date) == days
+  proof dates_read_back(date, days)
   first_time + days * seconds_per_day + time % seconds_per_day
+}
+
+pub spec fn days_in(month: MonthNumber) -> Int {
+  match month % 12 + 1 {
+    2 => if month / 12 % 4 == 0 { 29 } else { 28 }
+    4 | 6 | 9 | 11 => 30
+    else => 31
+  }
+}
+
+proof fn dates_read_back(date: Date, days: DayNumber) {
+  require from_date(date) == days
+  claim to_date(days) == date
+
+  prove days * 4 / days_per_four_years == date.year
+}
+
+pub proof fn months_are_in_order(a: Time, b: Time) {
+  claim if a <= b { month_of(a) <= month_of(b) }
+}
+
+// A time is the only one with its month, day and time of day.
+pub proof fn moving_to_its_own_day_changes_nothing(time: Time) {
+  claim move_to(time, month_of(time), day_of(time)) == time
 }
 
 // Whether these digits are the second, minute and hour of `time`.

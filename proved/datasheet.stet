@@ -10,6 +10,7 @@
 import ../bus { Bus }
 import ../driver/calendar { Time, from_digits, is_time_of_day, last_time }
 import ../driver/clock { was_read_at }
+import ./layout { reads_memory, writes_memory }
 
 // The chip between two transfers. The battery flag and the fraction of a second are left out.
 pub data State {
@@ -183,10 +184,15 @@ pub fn AnyChip.wait(edit self) { @state = Hardware.wait(@state) }
 pub fn AnyChip.begin_call(edit self) { @before_reads = @state }
 
 // The methods repeat the port's claims, since a long call is too large for a proof to open them.
+// They give the memory by what it holds, which is far quicker to follow than its bytes.
 pub AnyChip is Bus {
   fn read(edit self, first: u8, edit bytes: [u8]) -> Bus.read {
     claim may_pass(old @state, @state)
-    claim if result is :done { may_read(old @state, @state, first, bytes, @instants) }
+    claim if result is :done and first < 16 {
+      may_read(old @state, @state, first, bytes, @instants)
+    }
+
+    claim if result is :done and first >= 16 { reads_memory(@state.memory, first, bytes) }
 
     read = Hardware.read(@state, first, edit bytes)
     @state = read.after
@@ -196,7 +202,12 @@ pub AnyChip is Bus {
 
   fn write(edit self, first: u8, bytes: [u8]) -> Bus.write {
     claim @stored == bytes.size or (@stored < bytes.size and result is :failed)
-    claim may_write(old @state, @state, first, bytes, @stored)
+    claim if first < 16 { may_write(old @state, @state, first, bytes, @stored) }
+    claim if first >= 16 and first + bytes.size <= 64 {
+      may_pass(State { ..old @state, memory: @state.memory }, @state)
+        and writes_memory(old @state.memory, @state.memory, first, bytes, @stored)
+    }
+
     claim @before_reads == @state
     claim @stops_cleared
       == old @stops_cleared + if first == 7 and @stored > 0 and bytes[0] % 2 == 1 { 1 } else { 0 }

@@ -11,44 +11,58 @@ import ../driver/clock
 import ../driver/corrections
 import ../driver/drift { Knowledge, Run, learn, trim_for }
 import ../driver/records { Record }
+import ../driver/schedules { BadInterval, Schedule, repeating }
 import ../driver/transfers
-import ../rtc { AlarmState, Correction, Driver, Reading, Time }
+import ../rtc { AlarmState, Correction, Driver, Interval, Reading, Time }
 import ./datasheet { AnyChip, State, armed, rang }
+import ./layout { alarm_in, drift_in, interval_in }
+import ./polls { pending_in, schedule_in }
 
 pub const no_alarm = 0
 
 pub unique type Product { pub readonly chip: AnyChip, driver: Driver }
   claim @chip.state.has_real_date or @chip.state.is_held
   claim @saved_alarm() == no_alarm or first_time <= @saved_alarm() <= last_time
+  claim @saved_alarm() == no_alarm or alarms.decode(@saved_interval()) is not none
 
-  // An alarm always has the wake line on, or the hardware armed to turn it on in time.
+  // An alarm always has the wake line on, or the hardware armed to turn it on in time. So does the
+  // one that a restart would leave.
   claim @alarm() == no_alarm
     or @chip.state.is_wake_line_on()
-    or (@is_alarm_saved() and will_ring_by(@chip.state, @saved_alarm()))
+    or ((@is_alarm_saved() or @has_unreported_repeating()) and will_ring_by(@chip.state, @alarm()))
+  claim @saved_alarm() == no_alarm
+    or @chip.state.is_wake_line_on()
+    or will_ring_by(@chip.state, @saved_alarm())
 
   // A clock that's held can't ring, so then the wake line has to be on.
   claim @alarm() == no_alarm or @chip.state.is_wake_line_on() or not @chip.state.is_held
 
   // **Never woken for nothing.** Once the product is idle, only setting an alarm can wake it.
-  claim every method except [set_alarm] {
+  claim every method except [set_alarm, set_repeating_alarm] {
     if (old self).is_idle() { @is_idle() }
   }
 
   // Apart from an alarm's own calls, only a change of time forces the wake line on. It only leaves
   // it so if there's an alarm, and either that's due or the change failed.
-  claim every method except [set_alarm, cancel_alarm, poll_alarm, set_time, correct] {
-    @chip.state.wake == old @chip.state.wake
-  }
+  claim every method except [
+    set_alarm,
+    set_repeating_alarm,
+    cancel_alarm,
+    poll_alarm,
+    set_time,
+    correct,
+  ] { @chip.state.wake == old @chip.state.wake }
 
-  claim every method except [set_alarm, cancel_alarm, poll_alarm] {
+  claim every method except [set_alarm, set_repeating_alarm, cancel_alarm, poll_alarm] {
     @chip.state.wake == old @chip.state.wake
-      or (@saved_alarm() != no_alarm
-        and (@chip.state.wake == 0 or @saved_alarm() <= @chip.state.time or fails))
+      or ((@saved_alarm() != no_alarm or @has_unreported_repeating())
+        and (@chip.state.wake == 0 or @is_any_alarm_due() or fails))
   }
 
   // Only an alarm's own calls, or a restart, can change it.
-  claim every method except [set_alarm, cancel_alarm, poll_alarm, restart] {
-    @chip.state.memory[..10] == (old @chip.state.memory)[..10]
+  claim every method except [set_alarm, set_repeating_alarm, cancel_alarm, poll_alarm, restart] {
+    @saved_alarm() == (old self).saved_alarm()
+      and @saved_interval() == (old self).saved_interval()
       and @driver.unreported_alarm() == (old @driver).unreported_alarm()
   }
 
@@ -71,35 +85,46 @@ pub unique type Product { pub readonly chip: AnyChip, driver: Driver }
     }
   }
 
-// The alarm in the chip's memory. The layout is spelled out again, so that a slip in the driver's
-// isn't in the claims too.
-pub spec fn Product.saved_alarm(self) -> Int {
-  memory = @chip.state.memory
-  if memory[4] % 2 == memory[9] % 2 { memory.load_le32(0) } else { memory.load_le32(5) }
+pub spec fn Product.saved_alarm(self) -> Int { alarm_in(@chip.state.memory) }
+
+pub spec fn Product.saved_interval(self) -> u32 { interval_in(@chip.state.memory) }
+
+// The occurrences that a restart would leave.
+pub spec fn Product.saved_schedule(self) -> Schedule? { schedule_in(@chip.state.memory) }
+
+// The occurrences that have yet to fire.
+pub spec fn Product.schedule(self) -> Schedule? {
+  pending_in(@chip.state.memory, @driver.unreported_alarm())
 }
 
-// The alarm that has yet to fire.
+// The first of them.
 pub spec fn Product.alarm(self) -> Int {
-  if @saved_alarm() == no_alarm and @driver.unreported_alarm() is some(schedule) {
+  if @driver.unreported_alarm() is some(schedule)
+      and (schedule.repeats() or @saved_alarm() == no_alarm) {
     schedule.next
   } else {
     @saved_alarm()
   }
 }
 
-// Whether a restart would keep the alarm.
-pub spec fn Product.is_alarm_saved(self) -> Bool { @alarm() == @saved_alarm() }
+// A poll failed as it fired a repeating alarm, and no save has got through since.
+pub spec fn Product.has_unreported_repeating(self) -> Bool {
+  @driver.unreported_alarm() is some(schedule) and schedule.repeats()
+}
+
+// Whether a restart is sure to keep the alarm as it is.
+pub spec fn Product.is_alarm_saved(self) -> Bool {
+  @alarm() == @saved_alarm() and not @has_unreported_repeating()
+}
+
+// The alarm is due, or would be after a restart.
+spec fn Product.is_any_alarm_due(self) -> Bool {
+  no_alarm < @alarm() <= @chip.state.time or no_alarm < @saved_alarm() <= @chip.state.time
+}
 
 // What the chip's memory says of its drift.
 pub spec fn Product.saved_drift(self) -> Knowledge {
-  m = @chip.state.memory
-  corrections.decode(
-    if m[23] % 2 == m[37] % 2 {
-      [m[10], m[11], m[12], m[13], m[14], m[15], m[16], m[17], m[18], m[19], m[20], m[21], m[22]]
-    } else {
-      [m[24], m[25], m[26], m[27], m[28], m[29], m[30], m[31], m[32], m[33], m[34], m[35], m[36]]
-    }
-  )
+  corrections.decode(drift_in(@chip.state.memory))
 }
 
 pub spec fn Product.is_measuring(self) -> Bool {
@@ -111,10 +136,10 @@ pub spec fn Product.is_idle(self) -> Bool {
   @alarm() == no_alarm and @chip.state.wake == 0 and @chip.state.alarm_state == 0
 }
 
-// The hardware is armed for the alarm's time of day. While it's held, the time may yet change.
+// The hardware is armed, and will ring no later than the alarm. While it's held, the time may yet
+// change.
 spec fn will_ring_by(state: State, alarm: Int) -> Bool {
   state.alarm_state == armed
-    and state.alarm_matches(alarm)
     and (state.is_held
       or (state.time < state.rings_at <= alarm and state.alarm_matches(state.rings_at)))
 }
@@ -160,14 +185,18 @@ pub fn Product.wait(edit self) { @chip.wait() }
 
 pub fn Product.restart(edit self) {
   claim @is_alarm_saved() and @alarm() == (old self).saved_alarm()
+  claim @saved_schedule() == (old self).saved_schedule()
 
   @driver = Driver()
 }
 
 pub fn Product.set_alarm(edit self, at: Time) {
-  claim if succeeds { @saved_alarm() == at }
+  spec new = Schedule { next: at }
+
+  claim if succeeds { @saved_schedule() == new and @is_alarm_saved() }
   claim if succeeds { lets_sleep(@chip.state, at, old @chip.state.time) }
-  claim @alarm() == at or @alarm() == (old self).alarm()
+  claim @schedule() == new or @schedule() == (old self).schedule()
+  claim @saved_schedule() == new or @saved_schedule() == (old self).saved_schedule()
   claim if (old self).is_alarm_saved() { @is_alarm_saved() }
 
   // These calls are too large for a proof to open them unless it's asked to.
@@ -185,9 +214,47 @@ pub fn Product.set_alarm(edit self, at: Time) {
   with Bus = edit @chip { @driver.set_alarm(at) }
 }
 
+pub fn Product.set_repeating_alarm(edit self, first: Time, interval: Interval) {
+  claim if repeating(first, interval) returns new {
+    // **The old alarm or the new is left whole,** with or without a restart.
+    (@schedule() == new or @schedule() == (old self).schedule())
+      and (@saved_schedule() == new or @saved_schedule() == (old self).saved_schedule())
+  }
+
+  claim if succeeds {
+    @saved_schedule() == repeating(first, interval) and @is_alarm_saved()
+  }
+
+  claim if succeeds { lets_sleep(@chip.state, first, old @chip.state.time) }
+  claim if (old self).is_alarm_saved() { @is_alarm_saved() }
+  claim if fails BadInterval {
+    @chip.state == old @chip.state and @schedule() == (old self).schedule()
+  }
+
+  // These calls are too large for a proof to open them unless it's asked to.
+  proof {
+    unfold Driver.set_repeating_alarm
+    unfold alarms.force_wake_line
+    unfold alarms.release_wake_line
+    unfold alarms.arm
+    unfold alarms.save
+    unfold alarms.load
+    unfold Alarm.set
+    unfold clock.read_clock
+    unfold Record.load
+    unfold Record.save
+    unfold transfers.read_registers
+    unfold transfers.write_registers
+  }
+
+  @chip.begin_call()
+  with Bus = edit @chip { @driver.set_repeating_alarm(first, interval) }
+}
+
 pub fn Product.cancel_alarm(edit self) {
-  claim @alarm() == no_alarm or (fails and @alarm() == (old self).alarm())
-  claim @is_alarm_saved()
+  claim @schedule() is none or (fails and @schedule() == (old self).schedule())
+  claim @saved_schedule() is none or (fails and @saved_schedule() == (old self).saved_schedule())
+  claim @is_alarm_saved() or (fails and (old self).has_unreported_repeating())
   claim if succeeds { @is_idle() }
 
   @chip.begin_call()
@@ -196,14 +263,39 @@ pub fn Product.cancel_alarm(edit self) {
 
 pub fn Product.poll_alarm(edit self) -> AlarmState {
   spec alarm = (old self).alarm()
+  spec schedule = (old self).schedule()
 
   // **Once, and never early.** A poll fires the alarm if it's due, and only firing removes it.
   claim if succeeds and result is :fired(at) { at == alarm and at <= @chip.state.time }
-  claim if succeeds and result is :fired(_) { @alarm() == no_alarm }
+  claim if succeeds and result is :fired(at) {
+    schedule == Schedule { next: at } and @alarm() == no_alarm
+  }
+
   claim if succeeds and result is :waiting(at) { at == alarm and old @chip.state.time < at }
-  claim if succeeds and result is :waiting(at) { @saved_alarm() == at }
+  claim if succeeds and result is :waiting(at) { @saved_alarm() == at and @schedule() == schedule }
   claim if succeeds and result is :idle { alarm == no_alarm and @is_idle() }
-  claim if fails { @alarm() == alarm }
+  claim if fails { @schedule() == schedule }
+
+  // A repeating alarm fires for its latest occurrence that's due, and counts the earlier ones. Just
+  // those go.
+  claim if succeeds and result is :fired_repeating(at, missed) {
+    schedule is some(pending)
+      and pending.repeats()
+      and pending.skip(missed)?.next == at
+      and @schedule() == pending.skip(missed + 1)
+  }
+
+  claim if succeeds and result is :fired_repeating(at, _) {
+    alarm <= at <= @chip.state.time
+      and (@alarm() == no_alarm or max(at, old @chip.state.time) < @alarm())
+  }
+
+  // Whatever a poll leaves in the chip, a restart could only lose occurrences that are due.
+  claim if fails
+      and @saved_schedule() != (old self).saved_schedule()
+      and @saved_schedule() != schedule {
+    schedule is some(pending) and pending.leaves(@saved_schedule(), @chip.state.time)
+  }
 
   // Only a poll that fails, with the alarm due, can leave it where a restart would lose it.
   claim @is_alarm_saved()
@@ -215,9 +307,20 @@ pub fn Product.poll_alarm(edit self) -> AlarmState {
 
   // These calls are too large for a proof to open them unless it's asked to.
   proof {
+    unfold polls.poll
     unfold Driver.poll_alarm
     unfold Alarm.poll
-    unfold Alarm.set
+    unfold alarms.release_wake_line
+    unfold alarms.arm
+    unfold alarms.save
+    unfold alarms.load
+    unfold alarms.erase
+    unfold alarms.read_schedule
+    unfold alarms.turn_off
+    unfold Record.tag
+    unfold Alarm.pending
+    unfold Alarm.unreported_repeating
+    unfold alarms.slot_address
     unfold clock.read_clock
     unfold Record.load
     unfold Record.value
@@ -226,8 +329,7 @@ pub fn Product.poll_alarm(edit self) -> AlarmState {
     unfold transfers.write_registers
   }
 
-  @chip.begin_call()
-  with Bus = edit @chip { @driver.poll_alarm() }
+  polls.poll(edit @chip, edit @driver)
 }
 
 pub fn Product.now(edit self) -> Reading {
