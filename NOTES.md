@@ -67,4 +67,8 @@ None.
   the stopped flag, or any before that clearing in `set_time` or on a half-set clock.
 - A drift record that makes no sense is learned again, by a new measurement. An alarm that makes none
   fails with `garbled` until it's set or canceled.
+- If a failed poll of a repeating alarm is followed by a replacement or a cancel that fails too, the old
+  alarm goes on. A restart before the next good poll may leave that call's result instead.
+- An earlier version of the driver can misread a chip that has had a repeating alarm, so after going
+  back to one, set or cancel the alarm.
 - A chip has one `Driver` at a time. Only that one remembers a firing that a failed poll took away.

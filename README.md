@@ -1,7 +1,8 @@
 # rtc
 A driver for a battery-backed calendar clock, as a Stet package. It reads untorn dates from ticking
-decimal registers, learns the crystal's drift and trims it away, and reaches alarms up to the year
-2099 with hardware that only sees one day ahead. The chip is invented, and DATASHEET.md describes it.
+decimal registers, learns the crystal's drift and trims it away, and reaches one-off and repeating
+alarms up to the year 2099 with hardware that only sees one day ahead. The chip is invented, and
+DATASHEET.md describes it.
 
 ## Using it
 Add the package with `stet add DIR acme/rtc`. This program runs on the simulated chip. For a real one,
@@ -35,9 +36,10 @@ fn main() {
 | `now()` | Returns the time and two warnings | 1, or 2 if the minute changes |
 | `correct(time)` | Sets the time from a source that's right to the second, and learns the drift | 2 to 10, or up to 12 with an alarm |
 | `set_time(time)` | Sets the time from a rough source, and learns nothing | 8, or 10 with an alarm |
-| `set_alarm(at)` | Sets the one alarm | 6 |
-| `cancel_alarm()` | Removes it | 3 |
-| `poll_alarm()` | Returns `:idle`, `:waiting(at)` or `:fired(at)`, and arms the next wake-up | 2 to 6 |
+| `set_alarm(at)` | Sets a one-off alarm, in place of any other | 6 |
+| `set_repeating_alarm(first, interval)` | Sets a repeating alarm, in place of any other | 7 |
+| `cancel_alarm()` | Removes either kind | 3 |
+| `poll_alarm()` | Returns `:idle`, `:waiting(at)`, `:fired(at)` or `:fired_repeating(at, missed)`, and arms the next wake-up | 2 to 6. With a repeating alarm, 4 or 7 if it's waiting, and 9 if it fires |
 | `clear_battery_warning()` | Ends the battery warning | 1 |
 
 The counts are the usual ones. Check a time from outside with `rtc.Time.of(seconds)`. Every call can
@@ -45,6 +47,43 @@ fail with a `Problem`, and can then be made again, with a fresh time if it's `co
 `not_set`, set the time before you poll again, since a pending alarm keeps the wake line on until then.
 The alarm and the drift are kept in the chip, so they survive a restart. demo/main.stet is a longer
 example: `stet build demo/main.stet -o tmp/demo`.
+
+## Repeating alarms
+This logger wakes every 15 minutes, and never has to set its alarm again.
+
+```stet
+import acme/rtc
+import acme/rtc/bus { Bus }
+import acme/rtc/simulator { Chip }
+
+fn main() {
+  var chip = Chip(), driver = rtc.Driver()
+  with Bus = edit chip {
+    driver.set_time(1_800_000_000)
+    driver.set_repeating_alarm(1_800_000_900, :seconds(900))
+  }
+
+  while chip.elapsed < 1h and chip.sleep_until_woken() {
+    state = with Bus = edit chip { driver.poll_alarm() }
+    if state is :fired_repeating(at, missed) {
+      if missed > 0 { Console.print("{missed} samples are missing") }
+      Console.print("the sample for {at}")
+    }
+  }
+}
+```
+
+The interval is `:seconds(n)`, from 1 to 31,622,400 (366 days), or `:months(n)`, from 1 to 12. Any
+other fails with `BadInterval`, and changes nothing. Months keep the first time's day and time of day,
+in UTC, and one that's too short uses its last day. So to read a meter on the last day of each month,
+start on a 31st.
+
+A late poll fires once, for the latest occurrence that's due, and `missed` counts the due ones before
+it. It never shifts the later ones. After the last occurrence of 2099, there's no alarm.
+
+**A wrong time that's far ahead silences the alarm, once it's polled.** Every occurrence up to that
+time then fires or counts as missed, and setting the clock back doesn't bring them again. So nothing
+fires until the clock really gets there. Setting the alarm again cures that.
 
 ## Wrong times
 If no crystal could explain a correction's error, it's reported as `implausible`. It still sets the
@@ -72,15 +111,25 @@ any history of calls, waits, restarts, stops and transfers that fail partway.
 - **The time** that `now` returns is one that the chip held during the call, and never a half-set one.
 - **An alarm never fires early,** by the chip's clock. Once it's due, the next poll that gets through
   fires it.
-- **An alarm fires at most once,** and stays pending until it fires, or is replaced or canceled. It
+- **A one-off alarm fires at most once,** and stays pending until it fires, or is replaced or canceled. It
   can be lost in one way: a poll fails or loses power while the alarm is due, and the product restarts
   before another gets through. NOTES.md says why.
-- **A sleeping product is woken in time.** While an alarm is pending, the wake line is on whenever it's
-  due, and whenever the clock was left half set and so would never reach it.
+- **A repeating alarm keeps to its schedule** until it's replaced or canceled. What's pending is always
+  the first time and each whole number of intervals after it, up to the end of 2099, less those that
+  were due at a poll.
+- **No occurrence fires twice, or both fires and is counted as missed.** A poll fires the latest that's
+  due, and counts just the other due ones. A failed poll leaves them all pending, and only a restart
+  before the next good poll can lose them.
+- **A schedule stays whole.** Setting an alarm that fails leaves the old one or the new, and a cancel
+  that fails leaves it whole or gone, with or without a restart. An interval is refused just if it's
+  out of range, and then nothing changes.
+- **A sleeping product is woken in time.** While an alarm is pending, the wake line is on whenever it or
+  its next occurrence is due, and whenever the clock was left half set and so would never reach it.
 - **It isn't woken for nothing.** On a new chip, after a cancel, or after a poll that says `:idle`, the
-  wake line stays off until `set_alarm` is called. Setting an alarm, or a poll that says `:waiting`,
+  wake line stays off until an alarm is set. Setting an alarm, or a poll that says `:waiting`,
   leaves it off unless the alarm is due or its time of day has just come. Changing the time only
-  leaves it forced on if there's an alarm, and either that's due or the change failed.
+  leaves it forced on if there's an alarm, and either that's due or the change failed. After a failed
+  poll, that includes the alarm that a restart would leave.
 - **A stop is never measured.** No measurement outlasts a stop or starts during one, and the estimate
   only changes when a correction ends a measurement.
 - **An implausible time is never measured.** A correction that's reported so keeps the estimate and the
@@ -114,8 +163,11 @@ bus does get through is only tested.
 These are tested on the simulated chip, with ticks, stops, delays and failures at any transfer. There's
 no real hardware to try.
 - That the proofs' assumptions allow what the simulator does.
-- That calls succeed on a working bus, and that a poll which fires the alarm turns the wake line off.
-- That a distant alarm wakes the product just once a day.
+- That calls succeed on a working bus, and in the transfers that the table gives.
+- That a poll which fires the alarm turns the wake line off, unless the next occurrence is due or its
+  time of day has just come.
+- That the product is woken just once a day, apart from at an alarm's occurrences.
+- That a chip which an earlier version wrote keeps its alarm, its drift and its measurement.
 - That a correction costs a healthy clock no ticks, at any bus speed that the chip allows, as long as
   there's no pause between its transfers.
 - That setting or correcting the time stores exactly the right time. The proofs only say that it's no
@@ -127,7 +179,8 @@ no real hardware to try.
 - How old measurements are weighed against a new one, and which errors are implausible.
 - That `clear_battery_warning` ends the warning, and that `lost_time` ends when the time is set.
 - That just one of several tasks that poll together fires the alarm.
-- That the calendar agrees with std's, on every day of the century. The proofs use the driver's own.
+- That the calendar agrees with std's, on every day of the century, and that monthly occurrences do
+  too. The proofs use the driver's own.
 
 ## What's checked at run time
 A time, a status or a saved alarm that no working chip could hold fails with `garbled`, and so does a
