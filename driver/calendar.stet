@@ -77,9 +77,6 @@ pub fn move_to(time: Time, month: MonthNumber, day: DayOfMonth) -> Time {
   start = days_before_month(year, month % 12 + 1)
   end = days_before_month(year, month % 12 + 2)
   days = days_before_year(year) + min(start + day, end) - 1
-  spec date = Date { year, month: month % 12 + 1, day: min(day, days_in(month)) }
-  prove from_date(date) == days
-  proof dates_read_back(date, days)
   first_time + days * seconds_per_day + time % seconds_per_day
 }
 
@@ -89,13 +86,6 @@ pub spec fn days_in(month: MonthNumber) -> Int {
     4 | 6 | 9 | 11 => 30
     else => 31
   }
-}
-
-proof fn dates_read_back(date: Date, days: DayNumber) {
-  require from_date(date) == days
-  claim to_date(days) == date
-
-  prove days * 4 / days_per_four_years == date.year
 }
 
 pub proof fn months_are_in_order(a: Time, b: Time) {

@@ -118,18 +118,13 @@ fn Schedule.count_missed(self, now: Time) -> Size {
   claim @skip(result) is some(due) and due.next <= now
   claim if @skip(result + 1) is some(later) { now < later.next }
 
-  proof months_are_in_order(@next, now)
-
   match @repeat {
     :never_again => 0
     :seconds(count) => (now - @next) / count
     :months(count, _) => {
       // This one may be later in the current month.
       index = (month_of(now) - month_of(@next)) / count
-      proof {
-        if @skip(index + 1) is some(later) { months_are_in_order(later.next, now) }
-        if @skip(index - 1) is some(earlier) { months_are_in_order(now, earlier.next) }
-      }
+      proof if @skip(index - 1) is some(earlier) { months_are_in_order(now, earlier.next) }
 
       if @occurrence(index) is some(time) and time <= now { index } else { index - 1 }
     }

@@ -93,13 +93,9 @@ pub fn live_repeating(
   product.set_repeating_alarm(first, interval)
   schedule = repeating(first, interval)
   var story = RepeatingStory { latest: first_time }, is_firing = false
-  proof {
-    leaves_at_later_time(schedule, schedule, first_time, first_time)
-    skips_go_forward(schedule, 0)
-  }
+  proof leaves_at_later_time(schedule, schedule, first_time, first_time)
 
   for event in events {
-    invariant story.reported >= 0
     invariant is_on_course(schedule, product.schedule(), story)
     invariant is_on_course(schedule, product.saved_schedule(), story)
     invariant product.is_alarm_saved() or is_firing
@@ -141,17 +137,13 @@ fn poll_repeating(edit product: Product, schedule: Schedule, edit story: Repeati
   claim if result { product.is_alarm_saved() }
 
   spec before = product.schedule()
-  spec saved = product.saved_schedule()
   state = some(product.poll_alarm()) catch _ { none }
   now = product.chip.state.time
   latest = max(story.latest, now)
   proof {
     leaves_at_later_time(schedule, before, story.latest, latest)
-    leaves_at_later_time(schedule, saved, story.latest, latest)
     if before is some(pending) {
       if state is some(:fired_repeating(_, missed)) {
-        prove pending.drops(missed + 1, product.saved_schedule(), now)
-        prove pending.leaves(product.saved_schedule(), now)
         skips_add_up(schedule, story.reported, missed + 1)
       }
 

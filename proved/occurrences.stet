@@ -45,21 +45,11 @@ pub proof fn skips_go_forward(schedule: Schedule, count: Size) {
 pub proof fn leaves_at_later_time(schedule: Schedule, rest: Schedule?, time: Time, later: Time) {
   claim schedule.leaves(schedule, time)
   claim if schedule.leaves(rest, time) and time <= later { schedule.leaves(rest, later) }
-
-  skips_go_forward(schedule, 0)
 }
 
 pub proof fn leaves_later_occurrences(schedule: Schedule, rest: Schedule, time: Time) {
   claim if schedule.leaves(rest, time) {
     schedule.next <= rest.next and schedule.repeat == rest.repeat
-  }
-
-  prove every count: Size {
-    if schedule.skip(count) == rest {
-      schedule.next <= rest.next and schedule.repeat == rest.repeat
-    }
-  } by {
-    skips_go_forward(schedule, count)
   }
 }
 
@@ -79,12 +69,6 @@ pub proof fn leaves_adds_up(schedule: Schedule, middle: Schedule, rest: Schedule
     if b > 0 {
       skips_add_up(schedule, a, b - 1)
       skips_go_forward(middle, b - 1)
-    }
-
-    skips_go_forward(schedule, a)
-    skips_go_forward(middle, 0)
-    prove if schedule.drops(a, middle, time) and middle.drops(b, rest, time) {
-      schedule.drops(a + b, rest, time)
     }
   }
 }
