@@ -5,8 +5,9 @@
 // reason to look: the time alone decides whether the alarm fires. A repeating alarm is kept as its
 // next occurrence and its interval, and the poll that fires it moves it on.
 //
-// The wake line is forced on before anything changes, and is only let go once the hardware is armed
-// or there's no alarm. So wherever a call is cut short, the product isn't left asleep.
+// The wake line is forced on before a new alarm is saved, and is already on when one is due. It's
+// only let go once the hardware is armed or there's no alarm. So wherever a call is cut short, the
+// product isn't left asleep.
 //
 // Several helpers are only `pub` so that the proofs in proved/ can open them.
 

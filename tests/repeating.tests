@@ -2,7 +2,7 @@ import ../bus { Bus }
 import ../driver/calendar { first_time, last_time }
 import ../rtc { AlarmState, BadInterval, Driver, Interval, Time }
 import ../simulator { Chip }
-import ./helpers { at, chip_at, day }
+import ./helpers { at, chip_at, day, plain_occurrence }
 
 const start: Time = 1_803_859_200  // 2027-03-01 00:00:00
 
@@ -137,6 +137,15 @@ test "there's no alarm once the calendar's last occurrence has fired" {
     expect Bus.is_wake_line_on() and driver.poll_alarm() == :fired_repeating(latest, missed)
     expect not Bus.sleep_until_woken() and driver.poll_alarm() == :idle
   }
+}
+
+test "a monthly alarm runs from one end of the calendar to the other" {
+  var chip = Chip(), driver = Driver()
+  first = at("2000-01-31T23:59:58Z")
+  with Bus = edit chip { driver.set_repeating_alarm(first, :months(1)) }
+  firings = next_firings(edit chip, edit driver, 1201, restarts: true)
+  expect firings.size == 1200
+  for index, time in firings { expect time == plain_occurrence(first, :months(1), index) }
 }
 
 test "an interval that's out of range changes nothing" with Bus = logger_chip() {
