@@ -392,7 +392,7 @@ pub fn Product.correct(edit self, reference: Time) -> Correction {
 
   claim if succeeds { result.drift_ppb == @saved_drift().estimate?.ppb }
   claim if succeeds { reference <= @chip.state.time and not @chip.state.is_held }
-  claim never fails :garbled
+  claim never fails :garbled by { cases (old self).has_unreported_repeating() }
   claim never fails :not_set
 
   // These calls are too large for a proof to open them unless it's asked to.
