@@ -126,10 +126,10 @@ any history of calls, waits, restarts, stops and transfers that fail partway.
 - **A sleeping product is woken in time.** While an alarm is pending, the wake line is on whenever it or
   its next occurrence is due, and whenever the clock was left half set and so would never reach it.
 - **It isn't woken for nothing.** On a new chip, after a cancel, or after a poll that says `:idle`, the
-  wake line stays off until an alarm is set. Setting an alarm, or a poll that says `:waiting`,
-  leaves it off unless the alarm is due or its time of day has just come. Changing the time only
-  leaves it forced on if there's an alarm, and either that's due or the change failed. After a failed
-  poll, that includes the alarm that a restart would leave.
+  wake line stays off until an alarm is set. Setting an alarm, or a poll that says `:waiting`, leaves
+  it off unless the alarm is due or its time of day has just come. Changing the time only leaves it
+  forced on if there's an alarm, and either that's due or the change failed. After a failed poll, that
+  includes the alarm that a restart would leave.
 - **A stop is never measured.** No measurement outlasts a stop or starts during one, and the estimate
   only changes when a correction ends a measurement.
 - **An implausible time is never measured.** A correction that's reported so keeps the estimate and the
