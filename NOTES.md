@@ -1,7 +1,10 @@
 # Notes
 
 ## Open questions
-None.
+- **May setting the time finish the trim of a correction that was cut short?** Such a correction can
+  save a new estimate, and leave the clock half set before it writes the trim. Rule 12 would keep the
+  old trim until the next correction, but the trim is proved to go with the estimate on any clock that
+  isn't half set. For now that wins, so in this one case `set_time` writes the correction's trim.
 
 ## Rules that must always hold
 1. The time I'm given is one that the chip really held during my call, even at midnight on New Year's
@@ -21,6 +24,9 @@ None.
 9. A repeating alarm keeps to its schedule until I replace or cancel it, or the calendar ends. No
    restart or bus failure stops it or shifts it.
 10. No occurrence fires early or twice, or both fires and is counted as missed.
+11. However wrong a time that I set by hand is, its error never shows up as drift.
+12. Setting the time never starts or completes a measurement, and never changes the estimate or the
+    trim, except as in the open question.
 
 ## Other rules
 - Only `clear_battery_warning` ends the battery warning, which survives restarts and setting the time.
@@ -52,23 +58,33 @@ None.
 - If the battery dies while the product is off, the alarm, the trim and the learned drift go with the
   time. The two warnings are the only sign of that.
 - Drift is only learned from corrections that span four days or more, however many come in between.
-- A stop, a `set_time` or an error beyond 200 ppm plus two seconds ends the measurement in progress,
-  and keeps the estimate and the trim. So does a time from before the measurement began. The next
-  correction of a running clock starts a new one, however large its error. A new chip counts as stopped.
+- A measurement carries on through `set_time`, with or without a restart. The next correction reports
+  the clock's error as it then is, but its lesson and its estimate are as if there had been no setting.
+- A setting ends the measurement if it leaves the clock moved by over 3,600 seconds either way, adding
+  up the settings and corrections since the measurement began. One that fails may end it too, and so
+  does one that finds the clock half set, or showing no real date.
+- A stop, or an error beyond 200 ppm plus two seconds once the settings are allowed for, also ends the
+  measurement in progress. So does a time from before it began. The estimate and the trim are kept. The
+  next correction of a running clock starts a new one, however large its error. A new chip counts as
+  stopped.
 - An implausible correction sets the time and reports the error like any other, and raises no warning.
   If it fails it may still have ended the measurement, and a retry would then start the next.
 - A measurement that an earlier version saved carries on, since the record doesn't say whether it began
-  with an implausible time. `set_time` ends it.
+  with an implausible time. It carries on through a setting too.
 - Past measurements count for at most a year against a new one.
 - The trim reaches from -128 to 127 ppm. A crystal beyond that gets all there is.
 - A correction keeps the chip's fraction of a second, so the chip can be up to a second out after it.
 - A correction allows for a pause on the bus between reading the clock and holding it. A pause before
   that read leaves the clock slow with no warning. So does one between the hold and the clearing of
-  the stopped flag, or any before that clearing in `set_time` or on a half-set clock.
+  the stopped flag, or any before that clearing on a half-set clock.
+- `set_time` allows for no pause, so one before the hold leaves the clock slow with no warning. If it
+  finds a measurement on a running clock, a stop or lost ticks later in the call leave `lost_time`.
+  Otherwise it clears the stopped flag just after the hold begins, and only later ones do.
 - A drift record that makes no sense is learned again, by a new measurement. An alarm that makes none
   fails with `garbled` until it's set or canceled.
 - If a failed poll of a repeating alarm is followed by a replacement or a cancel that fails too, the old
   alarm goes on. A restart before the next good poll may leave that call's result instead.
 - An earlier version of the driver can misread a chip that has had a repeating alarm, so after going
-  back to one, set or cancel the alarm.
+  back to one, set or cancel the alarm. It also learns the drift afresh if settings have left the
+  measurement's total beyond about two minutes.
 - A chip has one `Driver` at a time. Only that one remembers a firing that a failed poll took away.
