@@ -24,9 +24,12 @@ pub type Weight = Int where min_span <= it <= max_weight
 
 pub data Estimate { ppb: DriftPpb, weight: Weight }
 
+// How many seconds the clock has been moved back in all. A move forward is negative.
+pub type Gain = Int where -3600 <= it <= 3600
+
 // A stretch in which the oscillator has run without a break, under one trim. The chip was right at
 // `since`, and corrections have taken `gained` seconds off it since then.
-pub data Run { since: Time, gained: i8 = 0 }
+pub data Run { since: Time, gained: Gain = 0 }
 
 pub data Knowledge { estimate: Estimate? = none, run: Run? = none }
 
@@ -69,7 +72,7 @@ pub fn learn(known: Knowledge, chip_time: Time?, reference: Time) -> (Knowledge,
   }
 
   if span < min_span {
-    return (Knowledge { ..known, run: Run { ..run, gained: i8(gained) } }, :measuring)
+    return (Knowledge { ..known, run: Run { ..run, gained } }, :measuring)
   }
 
   estimate = average(known.estimate, crystal_micros * 1000 / span, span)
