@@ -50,7 +50,8 @@ pub fn Driver.correct(edit self, reference: Time) -> Correction fails Problem us
 }
 
 // Sets the time from a rough source, such as a person, and learns nothing from it. It works
-// whatever state the chip is in.
+// whatever state the chip is in. A measurement of drift carries on, unless the clock has now been
+// moved by over 3,600 seconds in all since that began.
 pub fn Driver.set_time(edit self, time: Time) fails Problem uses bus.Bus {
   corrections.set_time(time, @alarm)
 }

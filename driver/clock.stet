@@ -102,6 +102,14 @@ fn decode(frame: Frame) -> Reading? {
   }
 }
 
+pub data Status { is_held: Bool, has_stopped: Bool }
+
+// Unlike `read_clock`, this works whatever the chip holds.
+pub fn read_status() -> Status {
+  status = read_registers<1>(status_register)[0]
+  Status { is_held: (status & held_bit) != 0, has_stopped: (status & stopped_bit) != 0 }
+}
+
 // Holds the time still, so that it can be written. The hold also marks a change as unfinished: if
 // the change is cut short, the chip stays held, and nothing trusts its time until it's set again.
 pub fn hold() { write_registers(hold_register, [1]) }

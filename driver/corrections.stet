@@ -1,7 +1,7 @@
 // Changes the chip's time, and keeps the trim and the record of its drift in step with that.
 //
 // Each change is made inside one hold. If it's cut short, the chip stays held, and the next
-// correction treats that like a stopped oscillator. So no run is measured across half a change.
+// change treats that like a stopped oscillator. So no run is measured across half a change.
 //
 // A hold that lasts over a second can lose ticks, so all that can be done outside it is.
 
@@ -24,8 +24,8 @@ pub data Correction {
 
 pub fn set_time(time: Time, alarm: Alarm) {
   // The evidence of a stop is only cleared inside a hold, which only ends once the run is dropped.
-  claim before clear_stopped_flag() { hold returned _ }
-  claim before save(_, value) { decode(value).run is none }
+  claim before clear_stopped_flag() { hold returned _ and save never called }
+  claim before save(_, value) { not clear_stopped_flag called or decode(value).run is none }
   claim before release() { save returned _ }
 
   // The estimate is kept.
@@ -33,10 +33,24 @@ pub fn set_time(time: Time, alarm: Alarm) {
 
   record = Record<13>.load(drift_record)
   known = decode(record.value())
+  status = clock.read_status()
   suspended = alarm.suspend()
   hold()
-  clear_stopped_flag()
-  finish_change(record, Knowledge { ..known, run: none }, time, suspended)
+
+  var run: Run? = none
+  if known.run is some(earlier) and not status.has_stopped and not status.is_held {
+    // The time is read inside the hold, so that no tick is taken for part of the move. The stopped
+    // flag is left alone, so that a stop during this call isn't hidden.
+    run = earlier.after_setting(clock.read_held_time(), time) catch :garbled { none }
+  } else {
+    clear_stopped_flag()
+  }
+
+  save(record, encode(Knowledge { ..known, run }))
+
+  // A correction that was cut short may have saved an estimate, and not the trim that goes with it.
+  if status.is_held { write_trim(known.estimate) }
+  finish_change(time, suspended)
 }
 
 pub fn correct(reference: Time, alarm: Alarm) -> Correction {
@@ -60,7 +74,7 @@ pub fn correct(reference: Time, alarm: Alarm) -> Correction {
     any learn(known, _, _) returned learned {
       result.lesson == learned.1
         and result.drift_ppb == learned.0.estimate?.ppb
-        and (learned.0 == known or finish_change returned _)
+        and (learned.0 == known or (save returned _ and finish_change returned _))
     }
   }
 
@@ -82,15 +96,19 @@ pub fn correct(reference: Time, alarm: Alarm) -> Correction {
     ticks = if reading is some(earlier) { clock.read_held_time() - earlier.time } else { 0 }
     if ticks < 0 { fail Problem.garbled }
     time = min(reference + ticks, last_time)  // The chip itself stops there.
-    finish_change(record, known, time, suspended)
+    save(record, encode(known))
+    write_trim(known.estimate)
+    finish_change(time, suspended)
   }
 
   Correction { error, lesson, drift_ppb: known.estimate?.ppb }
 }
 
-fn finish_change(take record: Record<13>, known: Knowledge, time: Time, suspended: Time?) {
-  save(record, encode(known))
-  write_registers(trim_register, [u8.wrap(trim_for(known.estimate))])
+fn write_trim(estimate: Estimate?) {
+  write_registers(trim_register, [u8.wrap(trim_for(estimate))])
+}
+
+fn finish_change(time: Time, suspended: Time?) {
   clock.write_time(time)
   release()
   alarms.resume(suspended, time)

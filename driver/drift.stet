@@ -2,7 +2,8 @@
 //
 // Both clocks only give whole seconds, so a measurement can be out by two, however long it is. A
 // run therefore adds up corrections until it spans four days. A correction moves the chip by whole
-// seconds and keeps its fraction, so the rounding errors inside a run cancel out.
+// seconds and keeps its fraction, so the rounding errors inside a run cancel out. A time that's
+// set by hand moves it in the same way, so a run can allow for that exactly.
 
 import ./calendar { Time }
 
@@ -24,11 +25,12 @@ pub type Weight = Int where min_span <= it <= max_weight
 
 pub data Estimate { ppb: DriftPpb, weight: Weight }
 
-// How many seconds the clock has been moved back in all. A move forward is negative.
+// How many seconds the clock has been moved back in all. A move forward is negative. A setting that
+// takes it out of this range ends the run.
 pub type Gain = Int where -3600 <= it <= 3600
 
 // A stretch in which the oscillator has run without a break, under one trim. The chip was right at
-// `since`, and corrections have taken `gained` seconds off it since then.
+// `since`, and corrections and settings have taken `gained` seconds off it since then.
 pub data Run { since: Time, gained: Gain = 0 }
 
 pub data Knowledge { estimate: Estimate? = none, run: Run? = none }
@@ -77,6 +79,11 @@ pub fn learn(known: Knowledge, chip_time: Time?, reference: Time) -> (Knowledge,
 
   estimate = average(known.estimate, crystal_micros * 1000 / span, span)
   (Knowledge { ..restarted, estimate }, :learned)
+}
+
+// Takes in a time that's set by hand, in place of `chip_time`. Returns none if that ends the run.
+pub fn Run.after_setting(self, chip_time: Time, time: Time) -> Run? {
+  Run { ..self, gained: try Gain.of(@gained + (chip_time - time)) }
 }
 
 // Weighs a new measurement against the old ones by how long they took.

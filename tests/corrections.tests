@@ -4,12 +4,12 @@ import ../rtc { Correction, Driver, Lesson, Reading, Time }
 import ../simulator { Chip, CrystalError }
 import ./helpers { chip_at, day }
 
-const start: Time = 1_800_000_000
+pub const start: Time = 1_800_000_000
 
-fn true_time(chip: Chip) -> Time { start + chip.elapsed.seconds() }
+pub fn true_time(chip: Chip) -> Time { start + chip.elapsed.seconds() }
 
 // Each call has a new driver, so whatever is learned has to be kept in the chip.
-fn correct_after(edit chip: Chip, wait: Duration, ahead: Int = 0) -> Correction {
+pub fn correct_after(edit chip: Chip, wait: Duration, ahead: Int = 0) -> Correction {
   chip.pass(wait)
   reference = true_time(chip) + ahead
   with Bus = edit chip { Driver().correct(reference) }
@@ -20,12 +20,12 @@ fn chip_error(edit chip: Chip) -> Int {
   reading.time - true_time(chip)
 }
 
-fn is_near(correction: Correction, ppb: Int, within: Int) -> Bool {
+pub fn is_near(correction: Correction, ppb: Int, within: Int) -> Bool {
   correction.drift_ppb is some(estimate) and (estimate - ppb).abs() <= within
 }
 
 // Returns a new chip whose first measurement has just begun.
-fn started_chip(crystal_error: CrystalError) -> Chip {
+pub fn started_chip(crystal_error: CrystalError) -> Chip {
   var chip = Chip(crystal_error)
   expect correct_after(edit chip, 0s).lesson == :lost_time
   expect correct_after(edit chip, 0s).lesson == :started

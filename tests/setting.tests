@@ -35,7 +35,7 @@ test "a time that's half set is never returned" with Bus = chip_at(at("2027-01-0
 
 test "ticks that are lost while the time is set are reported" with Bus = Chip() {
   var driver = Driver()
-  Bus.plan(:delay(5s), skip: each(4..8))  // These are the transfers after the flag is cleared.
+  Bus.plan(:delay(5s), skip: each(5..8))  // These are the transfers after the flag is cleared.
   driver.set_time(at("2027-01-06T12:00:00Z"))
   expect driver.now().lost_time
 }
