@@ -24,6 +24,7 @@ type Event =
   | call
   | poll
   | correct
+  | set_time
   | wait
   | wait_for_tick
   | sleep
@@ -100,6 +101,7 @@ fn World.step(edit self) {
     :poll =>
       @call(@pick([Call.poll_alarm, :poll_alarm, :correct, :set_alarm, :set_repeating_alarm]))
     :correct => @call(@pick([Call.correct, :correct, :mislead]))
+    :set_time => @call(:set_time)
     :wait => @chip.pass(@pick([300ms, 1s, 59s, 5h, 24h, 100h, 700h]))
     :wait_for_tick => @chip.pass(max(0s, @chip.until_tick() - @chip.byte_time * @rng.below(40)))
     :sleep => _ = @chip.sleep_until_woken()
@@ -172,7 +174,13 @@ fn World.make_call(edit self, call: Call) {
       wrong = @true_time() + @pick([-400 * day, -7200, -18, -3, 3, 18, 120, 3600, 400 * day])
       if is_implausible(@chip, wrong) { @correct(wrong) }
     }
-    :set_time => with Bus = edit @chip { @driver.set_time(nearby) }
+    :set_time => {
+      // A small error could pass for drift, and an hour is as far as a measurement follows.
+      time = @pick([nearby, base + @pick([-3600, -300, -20, 20, 300, 3600])])
+      trim = @chip.peek(9)
+      with Bus = edit @chip { @driver.set_time(time) }
+      expect @chip.peek(9) == trim or before is none
+    }
     :set_alarm => @set_alarm(Alarm { first: nearby, interval: none })
     :set_repeating_alarm => {
       interval = @pick([
@@ -293,6 +301,49 @@ test "every rule holds through a product's life" (seed: u64, crystal_error: Crys
   var world = World { chip: chip_at(start, crystal_error), rng: random.new(seed) }
   for _ in 0..300 { world.step() }
 }
+
+// Two chips get the same corrections, and only one is also set by hand. The model adds up that
+// one's moves, and ends the other's measurement when they pass the limit.
+test "settings make no difference to what's learned" (seed: u64, crystal_error: CrystalError) {
+  var rng = random.new(seed), moved = 0, is_measuring = false
+  var chip = chip_at(start, crystal_error), twin = chip_at(start, crystal_error)
+  chip.byte_time = 0s  // This keeps the two in step.
+  twin.byte_time = 0s
+  for _ in 0..100 {
+    wait = 1ms * rng.below(3 * day * 1000)
+    chip.pass(wait)
+    twin.pass(wait)
+    now: Time = start + chip.elapsed.seconds()
+    if rng.below(3) == 0 {
+      reference = now + if rng.below(8) == 0 { rng.below(100) - 50 } else { 0 }
+      error = shown_time(chip) - reference
+      correction = with Bus = edit chip { Driver().correct(reference) }
+      expected = with Bus = edit twin { Driver().correct(reference) }
+      expect correction == Correction { ..expected, error }
+      moved = if correction.lesson is :measuring { moved - error } else { 0 }
+      is_measuring = correction.lesson is not :implausible
+    } else {
+      // Some settings take the total to within a few seconds of the limit.
+      step = if rng.below(4) == 0 {
+        (rng.below(2) * 2 - 1) * (3595 + rng.below(7)) - moved
+      } else {
+        now + rng.below(600) - 300 - shown_time(chip)
+      }
+
+      time = shown_time(chip) + step
+      with Bus = edit chip { Driver().set_time(time) }
+      moved += step
+      if is_measuring and moved.abs() > 3600 {
+        is_measuring = false
+        with Bus = edit twin { expect Driver().correct(start - day).lesson == :implausible }
+      }
+    }
+
+    expect chip.peek(9) == twin.peek(9)
+  }
+}
+
+fn shown_time(chip: Chip) -> Time { held_time(chip) else panic("the chip is held") }
 
 shared type SharedChip { chip: Chip }
 
