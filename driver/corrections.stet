@@ -28,6 +28,13 @@ pub fn set_time(time: Time, alarm: Alarm) {
   claim before save(_, value) { not clear_stopped_flag called or decode(value).run is none }
   claim before release() { save returned _ }
 
+  // A run is only dropped unseen if the chip says that it stopped, or was left half set.
+  claim before clear_stopped_flag() {
+    last clock.read_status returned status
+      and last decode returned known
+      and (known.run is none or status.has_stopped or status.is_held)
+  }
+
   // The estimate is kept.
   claim before save(record, value) { decode(value).estimate == decode(record.value()).estimate }
 

@@ -86,6 +86,21 @@ pub fn Run.after_setting(self, chip_time: Time, time: Time) -> Run? {
   Run { ..self, gained: try Gain.of(@gained + (chip_time - time)) }
 }
 
+// **A setting's error is never drift.** Whatever time was set, the next correction teaches just
+// what it would have if the clock had been left alone, and so had come to `unmoved`.
+pub proof fn settings_teach_nothing(
+  known: Knowledge,
+  chip_time: Time,
+  time: Time,
+  unmoved: Time,
+  reference: Time,
+) {
+  claim if known.run?.after_setting(chip_time, time) is some(run)
+      and Time.of(unmoved + time - chip_time) is some(moved) {
+    learn(Knowledge { ..known, run }, moved, reference) == learn(known, unmoved, reference)
+  }
+}
+
 // Weighs a new measurement against the old ones by how long they took.
 fn average(estimate: Estimate?, ppb: DriftPpb, span: Int) -> Estimate {
   require min_span <= span <= 1 << 32

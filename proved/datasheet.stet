@@ -60,18 +60,20 @@ pub spec fn may_read(
   match (first, bytes.size) {
     (0, 6) if after.is_held and after.has_real_date => date_in(bytes) == after.time
     (0, 8) => {
-      status = bytes[7]
       is_in_transfer = before.time <= instants[0] <= after.time
-      status <= 7
-        and (status % 2 == 1) == after.is_stopped
-        and (status >= 4) == after.is_held
+      is_status_of(after, bytes[7])
         and (after.is_held or (is_in_transfer and was_read_at(bytes, instants)))
     }
+    (7, 1) => is_status_of(after, bytes[0])
     (10, 5) =>
       bytes[0] == after.wake and bytes[1..4] == after.alarm_time and bytes[4] == after.alarm_state
     (16..64, size) if first + size <= 64 => bytes == after.memory[first - 16..first - 16 + size]
     else => true
   }
+}
+
+spec fn is_status_of(state: State, status: u8) -> Bool {
+  status <= 7 and (status % 2 == 1) == state.is_stopped and (status >= 4) == state.is_held
 }
 
 // What a write does, if it stores its first `stored` bytes. Time passes during it too.
@@ -171,6 +173,9 @@ pub type AnyChip {
   // can.
   pub readonly stops_cleared: Size = 0,
 
+  // How far writes to the time registers have moved the clock forward in all.
+  pub readonly moved: Int = 0,
+
   // What the last transfer did.
   instants: [Time; 7] = [last_time; 7],
   stored: Size = 0,
@@ -212,7 +217,10 @@ pub AnyChip is Bus {
     claim @stops_cleared
       == old @stops_cleared + if first == 7 and @stored > 0 and bytes[0] % 2 == 1 { 1 } else { 0 }
 
+    claim @moved == old @moved + if first <= 5 { @state.time - old @state.time } else { 0 }
+
     write = Hardware.write(@state, first, bytes)
+    if first <= 5 { @moved += write.after.time - @state.time }
     @state = write.after
     @before_reads = write.after
     @stored = write.stored

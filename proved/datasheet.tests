@@ -90,7 +90,8 @@ test "the assumptions allow all that the simulator does" (seed: u64) {
     mishap = pick(edit rng, [Mishap.delay(0s), :delay(0s), :delay(2s), :stop(1s), :cut(cut)])
     chip.plan(mishap)
     if rng.below(3) == 0 {
-      (first, size) = pick(edit rng, [(u8(0), 6), (0, 8), (0, 8), (10, 5), (16, 10), (36, 28)])
+      (first, size) =
+        pick(edit rng, [(u8(0), 6), (0, 8), (0, 8), (7, 1), (10, 5), (16, 10), (36, 28)])
       var bytes = List.filled(size, u8(0))
       outcome = with Bus = edit chip { Bus.read(first, edit bytes) }
       state = state_of(chip, before.rings_at)

@@ -123,8 +123,13 @@ spec fn Product.is_any_alarm_due(self) -> Bool {
 }
 
 // What the chip's memory says of its drift.
-pub spec fn Product.saved_drift(self) -> Knowledge {
-  corrections.decode(drift_in(@chip.state.memory))
+pub spec fn Product.saved_drift(self) -> Knowledge { knowledge_in(drift_in(@chip.state.memory)) }
+
+// This is opaque so that the proofs of an alarm's calls needn't follow the decoding.
+spec fn knowledge_in(bytes: [u8; 13]) -> Knowledge {
+  opaque
+
+  corrections.decode(bytes)
 }
 
 pub spec fn Product.is_measuring(self) -> Bool {
@@ -347,14 +352,39 @@ pub fn Product.now(edit self) -> Reading {
 
 pub fn Product.set_time(edit self, time: Time) {
   claim @saved_drift().estimate == (old self).saved_drift().estimate
-  claim if succeeds { @saved_drift().run is none }
+  claim @chip.state.trim == old @chip.state.trim or old @chip.state.is_held
+
+  // **A setting is never measured.** If it leaves a measurement, that's the one it found, less
+  // exactly what the clock was moved by.
+  claim if @is_measuring() {
+    (old self).saved_drift().run is some(found)
+      and @saved_drift().run is some(left)
+      and left.since == found.since
+      and left.gained == found.gained - (@chip.moved - old @chip.moved)
+  }
+
+  // Unless it clears the stopped flag, a setting that gets through only ends one at the limit.
+  claim if succeeds
+      and @chip.stops_cleared == old @chip.stops_cleared
+      and (old self).saved_drift().run is some(found) {
+    (@saved_drift().run is not none)
+      == ((found.gained - (@chip.moved - old @chip.moved)).abs() <= 3600)
+  }
+
   claim if succeeds { time <= @chip.state.time and not @chip.state.is_held }
   claim never fails :garbled | :not_set
 
   // These calls are too large for a proof to open them unless it's asked to.
   proof {
+    unfold knowledge_in
     unfold Driver.set_time
     unfold corrections.set_time
+    unfold clock.read_status
+    unfold clock.hold
+    unfold clock.release
+    unfold clock.clear_stopped_flag
+    unfold clock.read_held_time
+    unfold clock.write_time
     unfold Alarm.suspend
     unfold alarms.resume
     unfold Record.load
