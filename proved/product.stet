@@ -20,7 +20,14 @@ import ./polls { pending_in, schedule_in }
 
 pub const no_alarm = 0
 
-pub unique type Product { pub readonly chip: AnyChip, driver: Driver }
+pub unique type Product {
+  pub readonly chip: AnyChip,
+  driver: Driver,
+
+  // A poll of a repeating alarm has failed, and none of the alarm's calls has got through since.
+  // This outlasts a restart, which can leave the hardware armed for an occurrence that it lost.
+  follows_failed_poll: ProofOnly<Bool> = proof_only(false),
+}
   claim @chip.state.has_real_date or @chip.state.is_held
   claim @saved_alarm() == no_alarm or first_time <= @saved_alarm() <= last_time
   claim @saved_alarm() == no_alarm or alarms.decode(@saved_interval()) is not none
@@ -33,6 +40,13 @@ pub unique type Product { pub readonly chip: AnyChip, driver: Driver }
   claim @saved_alarm() == no_alarm
     or @chip.state.is_wake_line_on()
     or will_ring_by(@chip.state, @saved_alarm())
+
+  // **Armed for the alarm's own time of day,** except after a failed poll of a repeating one.
+  claim @alarm() == no_alarm
+    or @chip.state.is_wake_line_on()
+    or (@chip.state.alarm_state == armed and @chip.state.alarm_matches(@alarm()))
+    or @follows_failed_poll
+  claim if @has_unreported_repeating() { @follows_failed_poll }
 
   // A clock that's held can't ring, so then the wake line has to be on.
   claim @alarm() == no_alarm or @chip.state.is_wake_line_on() or not @chip.state.is_held
@@ -207,6 +221,11 @@ pub fn Product.set_alarm(edit self, at: Time) {
   // These calls are too large for a proof to open them unless it's asked to.
   proof {
     unfold Driver.set_alarm
+    unfold alarms.force_wake_line
+    unfold alarms.release_wake_line
+    unfold alarms.arm
+    unfold alarms.save
+    unfold alarms.load
     unfold Alarm.set
     unfold clock.read_clock
     unfold Record.load
@@ -217,6 +236,7 @@ pub fn Product.set_alarm(edit self, at: Time) {
 
   @chip.begin_call()
   with Bus = edit @chip { @driver.set_alarm(at) }
+  @follows_failed_poll = proof_only(false)
 }
 
 pub fn Product.set_repeating_alarm(edit self, first: Time, interval: Interval) {
@@ -254,6 +274,11 @@ pub fn Product.set_repeating_alarm(edit self, first: Time, interval: Interval) {
 
   @chip.begin_call()
   with Bus = edit @chip { @driver.set_repeating_alarm(first, interval) }
+
+  // With these, the search needn't find the new schedule in the memory again for each claim.
+  prove @saved_alarm() == first and @driver.unreported_alarm() is none
+  prove alarms.decode(@saved_interval()) == repeating(first, interval).repeat
+  @follows_failed_poll = proof_only(false)
 }
 
 pub fn Product.cancel_alarm(edit self) {
@@ -264,6 +289,7 @@ pub fn Product.cancel_alarm(edit self) {
 
   @chip.begin_call()
   with Bus = edit @chip { @driver.cancel_alarm() }
+  @follows_failed_poll = proof_only(false)
 }
 
 pub fn Product.poll_alarm(edit self) -> AlarmState {
@@ -334,7 +360,11 @@ pub fn Product.poll_alarm(edit self) -> AlarmState {
     unfold transfers.write_registers
   }
 
-  polls.poll(edit @chip, edit @driver)
+  @follows_failed_poll =
+    proof_only(@follows_failed_poll or (schedule is some(pending) and pending.repeats()))
+  state = polls.poll(edit @chip, edit @driver)
+  @follows_failed_poll = proof_only(false)
+  state
 }
 
 pub fn Product.now(edit self) -> Reading {

@@ -78,6 +78,9 @@ type World {
   // What's left of each alarm if a restart loses the firing of a poll that failed.
   losses: List<Alarm?> = [],
 
+  // A poll of a repeating alarm has failed, and none of the alarm's calls has got through since.
+  follows_failed_poll: Bool = false,
+
   are_references_right: Bool = true,
 
   // The last correction, if it was implausible and no other has been tried since.
@@ -199,15 +202,18 @@ fn World.make_call(edit self, call: Call) {
       with Bus = edit @chip { @driver.cancel_alarm() }
       @alarms = [none]
       @losses = []
+      @follows_failed_poll = false
       @is_idle = true
     }
     :poll_alarm => {
       state = with Bus = edit @chip { @driver.poll_alarm() } catch problem {
         for (_, rest) in @possible_polls(before) { @losses.push_unique(rest) }
+        if @alarms.any(alarm => alarm?.interval is not none) { @follows_failed_poll = true }
         fail problem
       }
 
       @losses = []
+      @follows_failed_poll = false
       @check_poll(state, before)
     }
     :clear_warning => {
@@ -233,6 +239,7 @@ fn World.set_alarm(edit self, alarm: Alarm) {
 
   @alarms = [alarm]
   @losses = []
+  @follows_failed_poll = false
 }
 
 // Asks the driver, on a copy of the chip.
@@ -282,13 +289,18 @@ fn World.check_poll(edit self, state: AlarmState, before: Time?) {
   }
 }
 
-// If the product went to sleep now, it would be woken no later than its alarm.
+// If the product went to sleep now, it would be woken no later than its alarm, and at its time of
+// day.
 fn World.check_wake_up(self) {
   if @alarms.has(none) or @chip.is_wake_line_on() { return }
   var sleeper = copy @chip
   expect sleeper.sleep_until_woken()
-  expect held_time(sleeper) is some(woken)
-    and @alarms.any(alarm => alarm is some(pending) and woken <= pending.next())
+  woken = shown_time(sleeper)
+  expect @alarms.any(
+    alarm => alarm is some(pending)
+      and woken <= pending.next()
+      and (woken % day == pending.next() % day or @follows_failed_poll)
+  )
 }
 
 // With no alarm, a product that went to sleep now would never be woken.

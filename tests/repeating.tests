@@ -305,6 +305,17 @@ test "an unreported occurrence waits again if the time is set back, and is saved
   expect next_firings(edit chip, edit driver, 2) == [today("00:15"), today("00:30")]
 }
 
+test "a restart after a failed poll can leave one wake for the occurrence that it lost" {
+  var (chip, driver) = after_failed_poll(5)
+  with Bus = edit chip {
+    driver.set_time(start)
+    driver = Driver()
+    expect Bus.sleep_until_woken() and driver.now().time == today("00:15")
+    expect driver.poll_alarm() == :waiting(today("00:30"))
+    expect Bus.sleep_until_woken() and driver.poll_alarm() == :fired_repeating(today("00:30"), 0)
+  }
+}
+
 test "a failed poll doesn't lose the calendar's last occurrence" with Bus = chip_at(last_time - 9) {
   var driver = Driver()
   driver.set_repeating_alarm(last_time - 70, :seconds(60))
