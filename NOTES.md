@@ -85,6 +85,6 @@
 - If a failed poll of a repeating alarm is followed by a replacement or a cancel that fails too, the old
   alarm goes on. A restart before the next good poll may leave that call's result instead.
 - An earlier version of the driver can misread a chip that has had a repeating alarm, so after going
-  back to one, set or cancel the alarm. It also learns the drift afresh if settings have left the
-  measurement's total beyond about two minutes.
+  back to one, set or cancel the alarm. It also learns the drift afresh if the measurement in progress
+  has the clock moved by more than about two minutes in all.
 - A chip has one `Driver` at a time. Only that one remembers a firing that a failed poll took away.

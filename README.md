@@ -35,7 +35,7 @@ fn main() {
 |-|-|-|
 | `now()` | Returns the time and two warnings | 1, or 2 if the minute changes |
 | `correct(time)` | Sets the time from a source that's right to the second, and learns the drift | 2 to 10, or up to 12 with an alarm |
-| `set_time(time)` | Sets the time from a rough source, and learns nothing | 8, or 10 with an alarm |
+| `set_time(time)` | Sets the time from a rough source, and keeps measuring the drift | 8, or 10 with an alarm. One more if the clock was left half set |
 | `set_alarm(at)` | Sets a one-off alarm, in place of any other | 6 |
 | `set_repeating_alarm(first, interval)` | Sets a repeating alarm, in place of any other | 7 |
 | `cancel_alarm()` | Removes either kind | 3 |
@@ -85,6 +85,16 @@ it. It never shifts the later ones. After the last occurrence of 2099, there's n
 time then fires or counts as missed, and setting the clock back doesn't bring them again. So nothing
 fires until the clock really gets there. Setting the alarm again cures that.
 
+## Setting the time by hand
+A measurement of drift carries on through `set_time`, since the driver allows for how far it moves the
+clock. The next correction reports how far the clock is out by then, with the setting's error in it.
+But its lesson and its estimate are what they would have been without the setting.
+
+**The limit is 3,600 seconds.** Add up how far settings and corrections have moved the clock since the
+measurement began, with forward and back canceling out. A setting that leaves that total beyond 3,600
+seconds either way ends the measurement, and the next correction starts another. A setting that fails
+may end it too. The estimate and the trim are kept.
+
 ## Wrong times
 If no crystal could explain a correction's error, it's reported as `implausible`. It still sets the
 clock, but it ends the measurement of drift and starts none. The next correction does that.
@@ -125,6 +135,9 @@ any history of calls, waits, restarts, stops and transfers that fail partway.
   out of range, and then nothing changes.
 - **A sleeping product is woken in time.** While an alarm is pending, the wake line is on whenever it or
   its next occurrence is due, and whenever the clock was left half set and so would never reach it.
+- **The chip is armed for the alarm's own time of day,** whenever an alarm is pending and the wake line
+  is off. The one exception is after a failed poll of a repeating alarm. That lasts, even through a
+  restart, until a poll, a cancel or the setting of an alarm gets through.
 - **It isn't woken for nothing.** On a new chip, after a cancel, or after a poll that says `:idle`, the
   wake line stays off until an alarm is set. Setting an alarm, or a poll that says `:waiting`, leaves
   it off unless the alarm is due or its time of day has just come. Changing the time only leaves it
@@ -134,9 +147,13 @@ any history of calls, waits, restarts, stops and transfers that fail partway.
   only changes when a correction ends a measurement.
 - **An implausible time is never measured.** A correction that's reported so keeps the estimate and the
   trim, and leaves no measurement. Only a later correction can start one, and from its own time.
+- **A time that's set by hand is never measured.** If `set_time` leaves a measurement, even when it
+  fails, that's the one it found, with exactly the clock's move allowed for. A correction then teaches
+  what it would have on a clock that hadn't been moved. A setting that gets through ends the measurement
+  just if it passes the limit, or finds that the clock has stopped or is half set.
 - **What's learned is kept.** A correction that succeeds has saved the drift that it reports.
-  `set_time` keeps the estimate, even if it fails. The chip's trim is the one that best cancels the
-  estimate, unless the clock was left half set.
+  `set_time` keeps the estimate, even if it fails, and the trim too unless the clock was left half set.
+  Except on such a clock, the chip's trim is the one that best cancels the estimate.
 - **A load reads what the last save wrote,** for both the alarm and the drift. A save that fails leaves
   the old value or the new, and neither record's save touches the other.
 
@@ -168,8 +185,10 @@ no real hardware to try.
   time of day has just come.
 - That the product is woken just once a day, apart from at an alarm's occurrences.
 - That a chip which an earlier version wrote keeps its alarm, its drift and its measurement.
-- That a correction costs a healthy clock no ticks, at any bus speed that the chip allows, as long as
-  there's no pause between its transfers.
+- That a correction or a setting costs a healthy clock no ticks, at any bus speed that the chip allows,
+  as long as there's no pause between its transfers.
+- That a chip which is set by hand goes on to learn exactly what its twin does without the settings, and
+  that corrections add the right amount to the total that the limit is on.
 - That setting or correcting the time stores exactly the right time. The proofs only say that it's no
   earlier than the one given. A pause on the bus can leave it slow, and NOTES.md says when.
 - That a correction reports the chip's real error and keeps measurements within two seconds, and so
