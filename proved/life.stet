@@ -147,7 +147,6 @@ fn poll_repeating(edit product: Product, schedule: Schedule, edit story: Repeati
         skips_add_up(schedule, story.reported, missed + 1)
       }
 
-      leaves_at_later_time(pending, product.saved_schedule(), now, latest)
       leaves_adds_up(schedule, pending, product.saved_schedule(), latest)
       if product.saved_schedule() is some(rest) { leaves_later_occurrences(pending, rest, now) }
     }

@@ -66,9 +66,6 @@ pub proof fn leaves_adds_up(schedule: Schedule, middle: Schedule, rest: Schedule
     }
   } by {
     skips_add_up(schedule, a, b)
-    if b > 0 {
-      skips_add_up(schedule, a, b - 1)
-      skips_go_forward(middle, b - 1)
-    }
+    if b > 0 { skips_add_up(schedule, a, b - 1) }
   }
 }
