@@ -121,54 +121,57 @@ any history of calls, waits, restarts, stops and transfers that fail partway.
 - **The time** that `now` returns is one that the chip held during the call, and never a half-set one.
 - **An alarm never fires early,** by the chip's clock. Once it's due, the next poll that gets through
   fires it.
-- **A one-off alarm fires at most once,** and stays pending until it fires, or is replaced or canceled. It
-  can be lost in one way: a poll fails or loses power while the alarm is due, and the product restarts
-  before another gets through. NOTES.md says why.
-- **A repeating alarm keeps to its schedule** until it's replaced or canceled. What's pending is always
-  the first time and each whole number of intervals after it, up to the end of 2099, less those that
-  were due at a poll.
+- **A one-off alarm fires at most once,** and stays pending until it fires, is replaced or canceled,
+  or is lost as described below.
+- **A repeating alarm keeps to its schedule** until it's replaced or canceled, or 2099 ends. Its
+  occurrences are always the first time and each whole number of intervals after it.
 - **No occurrence fires twice, or both fires and is counted as missed.** A poll fires the latest that's
-  due, and counts just the other due ones. A failed poll leaves them all pending, and only a restart
-  before the next good poll can lose them.
-- **A schedule stays whole.** Setting an alarm that fails leaves the old one or the new, and a cancel
-  that fails leaves it whole or gone, with or without a restart. An interval is refused just if it's
-  out of range, and then nothing changes.
-- **A sleeping product is woken in time.** While an alarm is pending, the wake line is on whenever it or
-  its next occurrence is due, and whenever the clock was left half set and so would never reach it.
+  due, and counts the other due ones as missed.
+- **A firing can be lost in just one way,** for either kind of alarm: a poll fails or loses power while
+  it's due, and the product restarts before another gets through. NOTES.md says why.
+- **An alarm is never left half changed.** If setting one fails, the old or the new is left whole. If a
+  cancel fails, it's whole or gone. An interval is refused only if it's out of range, and then nothing
+  changes.
+- **A sleeping product is woken in time.** The wake line is on whenever an alarm is due. It's also on if
+  an alarm is pending on a half-set clock, which would never reach it.
 - **The chip is armed for the alarm's own time of day,** whenever an alarm is pending and the wake line
   is off. The one exception is after a failed poll of a repeating alarm. That lasts, even through a
   restart, until a poll, a cancel or the setting of an alarm gets through.
-- **It isn't woken for nothing.** On a new chip, after a cancel, or after a poll that says `:idle`, the
-  wake line stays off until an alarm is set. Setting an alarm, or a poll that says `:waiting`, leaves
-  it off unless the alarm is due or its time of day has just come. Changing the time only leaves it
-  forced on if there's an alarm, and either that's due or the change failed. After a failed poll, that
-  includes the alarm that a restart would leave.
+- **The product isn't woken for nothing,** though a call that fails can leave the wake line on until a
+  poll gets through.
+  - On a new chip, after a cancel, or after a poll that says `:idle`, the line stays off until an alarm
+    is set.
+  - Setting an alarm, or a poll that says `:waiting`, leaves it off, unless the alarm is due or its time
+    of day has just come.
+  - Changing the time doesn't leave it newly forced on, unless an alarm is then due, or there's an alarm
+    and the change failed. After a failed poll, the alarm that a restart would leave counts too.
 - **A stop is never measured.** No measurement outlasts a stop or starts during one, and the estimate
   only changes when a correction ends a measurement.
-- **An implausible time is never measured.** A correction that's reported so keeps the estimate and the
-  trim, and leaves no measurement. Only a later correction can start one, and from its own time.
-- **A time that's set by hand is never measured.** If `set_time` leaves a measurement, even when it
-  fails, that's the one it found, with exactly the clock's move allowed for. A correction then teaches
-  what it would have on a clock that hadn't been moved. A setting that gets through ends the measurement
-  just if it passes the limit, or finds that the clock has stopped or is half set.
-- **What's learned is kept.** A correction that succeeds has saved the drift that it reports.
-  `set_time` keeps the estimate, even if it fails, and the trim too unless the clock was left half set.
-  Except on such a clock, the chip's trim is the one that best cancels the estimate.
-- **A load reads what the last save wrote,** for both the alarm and the drift. A save that fails leaves
-  the old value or the new, and neither record's save touches the other.
+- **A correction that says `implausible` is never measured.** It keeps the estimate and the trim, and
+  ends the measurement. The next correction can start one even if it's just as wrong, and so can the
+  retry of an implausible correction that failed.
+- **A time that's set by hand is never measured.** `set_time` starts no measurement. If one carries on,
+  even through a setting that fails, the clock's move is allowed for exactly. So the next correction
+  learns what it would have without the setting.
+- **A setting that passes the 3,600-second limit ends the measurement.** One that succeeds within the
+  limit keeps it, unless it finds the clock stopped or half set. That it's right about those two is only
+  tested. A stop during the call, or a pause on the bus that costs a tick, also ends the measurement.
+- **What's learned is kept.** A correction that succeeds has saved the drift that it reports, and
+  `set_time` keeps the estimate even if it fails. Unless the clock is half set, the trim is the one that
+  best cancels the estimate, and `set_time` leaves it alone.
+- **A save that's cut short damages nothing.** The saved alarm or drift reads back as the old value or
+  the new, and saving one never touches the other.
 
 These proofs stop at what they assume:
 - The chip behaves as proved/datasheet.stet says, which is DATASHEET.md written as claims.
 - The chip began as a new one, and only one `Driver` at a time has written to it, a call at a time.
 - A battery that dies while the product is off ends the history, and takes the alarm with it.
 
-They're about the calls that get through, and what the others leave behind. That a call on a working
-bus does get through is only tested.
+The proofs don't say that a call on a working bus succeeds. That's only tested.
 
 ### Of one call
-- A time that's returned is the one that the chip held at the first byte of the last read, wherever
-  ticks fall, if that read took under a minute. Its warnings are the chip's flags, and a half-set time
-  is refused. Otherwise a working chip's bytes are only turned down if the minute changed meanwhile.
+- The date is never torn, wherever the ticks fall, and its warnings are the chip's own flags. A working
+  chip's time is only turned down if it's half set, or if the minute changed during the read.
 - Seconds and digits convert back and forth exactly, and no other digits are accepted.
 - If the crystal is steady and each measurement is out by at most two seconds, the estimate is within
   6 ppm.
@@ -192,7 +195,8 @@ no real hardware to try.
 - That setting or correcting the time stores exactly the right time. The proofs only say that it's no
   earlier than the one given. A pause on the bus can leave it slow, and NOTES.md says when.
 - That a correction reports the chip's real error and keeps measurements within two seconds, and so
-  that the estimate ends up near the crystal's real drift.
+  that the estimate ends up near the crystal's real drift. This doesn't hold if the bus pauses before
+  the correction has read the clock, since that pause is taken for drift.
 - That an implausible correction raises no warning, and that the next one says `started`, and not
   `lost_time`, if the clock has kept running.
 - How old measurements are weighed against a new one, and which errors are implausible.
