@@ -1,0 +1,119 @@
+// A product goes back to a driver that has no repeating alarms, and is then upgraded again.
+import ../bus { Bus }
+import ../driver/calendar { to_digits }
+import ../rtc { AlarmState, Driver, Time }
+import ../simulator { Chip }
+
+const start: Time = 1_800_000_000
+
+// Saves the alarm's time, or 0 for none, as every driver before repeating alarms did.
+fn save_as_earlier(edit chip: Chip, seconds: Int) {
+  (first_mark, second_mark) = (chip.peek(20), chip.peek(25))
+  (address, mark) = if first_mark == second_mark {
+    (u8(21), first_mark ^ 1)
+  } else {
+    (u8(16), second_mark)
+  }
+
+  chip.poke(address, u32(seconds).le_bytes())
+  chip.poke(address + 4, [mark])
+}
+
+fn set_as_earlier(edit chip: Chip, alarm: Time) {
+  save_as_earlier(edit chip, alarm)
+  digits = to_digits(alarm)
+  chip.poke(10, [0, digits[0], digits[1], digits[2], 1])
+}
+
+fn cancel_as_earlier(edit chip: Chip) {
+  save_as_earlier(edit chip, 0)
+  chip.poke(10, [0; 5])
+}
+
+// Returns the alarm that an earlier driver would find.
+fn read_as_earlier(chip: Chip) -> Time? {
+  address = if chip.peek(20) == chip.peek(25) { 16 } else { 21 }
+  Time.of(List.filled_by(4, i => chip.peek(u8(address + i))).load_le32(0))
+}
+
+// Polls at each wake, and returns the next `count` firings, or fewer if the product sleeps for
+// good.
+fn next_firings(edit chip: Chip, count: Size) -> List<AlarmState> {
+  var firings = List<AlarmState>()
+  while firings.size < count and chip.sleep_until_woken() {
+    state = with Bus = edit chip { Driver().poll_alarm() }
+    if state is not :idle | :waiting(_) { firings.push(state) }
+  }
+
+  firings
+}
+
+// Returns a chip on which the earlier driver has put a one-off alarm in place of a repeating one.
+// It makes a case of each way to get there.
+fn rolled_back_chip() -> Chip {
+  var chip = Chip(), driver = Driver()
+  with Bus = edit chip {
+    driver.set_time(start)
+    driver.set_repeating_alarm(start + 900, :seconds(900))
+  }
+
+  _ = next_firings(edit chip, each(0..=2))
+  if each(false, true) {
+    with Bus = edit chip { driver.cancel_alarm() }
+  }
+
+  if each(true, false) { cancel_as_earlier(edit chip) }
+  set_as_earlier(edit chip, start + 3600)
+  chip
+}
+
+test "a one-off alarm that's set during a rollback fires once" with Bus = rolled_back_chip() {
+  expect Bus.sleep_until_woken() and Driver().poll_alarm() == :fired(start + 3600)
+  expect Driver().poll_alarm() == :idle and not Bus.sleep_until_woken()
+}
+
+test "a one-off alarm that has fired is still gone after a second rollback" {
+  var chip = rolled_back_chip()
+  set_as_earlier(edit chip, start + 3700)  // This is in the record's second slot.
+  expect next_firings(edit chip, 1) == [:fired(start + 3700)]
+  expect read_as_earlier(chip) is none
+}
+
+// These are the bytes that the version before this test left, after none to three firings.
+test "a repeating alarm in the field goes on" {
+  (fired, record) = each<(Int, [u8; 10])>(
+    (0, [0, 0, 0, 0, 0, 0x84, 0xd5, 0x49, 0x6b, 3]),
+    (1, [0x08, 0xd9, 0x49, 0x6b, 5, 0x84, 0xd5, 0x49, 0x6b, 3]),
+    (2, [0x08, 0xd9, 0x49, 0x6b, 5, 0x8c, 0xdc, 0x49, 0x6b, 2]),
+    (3, [0x10, 0xe0, 0x49, 0x6b, 4, 0x8c, 0xdc, 0x49, 0x6b, 2]),
+  )
+  next: Time = start + 900 * (fired + 1)
+  digits = to_digits(next)
+  var chip = Chip()
+  with Bus = edit chip { Driver().set_time(next - 900) }
+  chip.poke(10, [0, digits[0], digits[1], digits[2], 1])
+  chip.poke(16, record)
+  chip.poke(54, [0x84, 3, 0, 0])
+  if fired > 0 { chip.poke(58, [0x84, 3, 0, 0]) }
+  expect next_firings(edit chip, 5)
+    == List.filled_by(5, i => AlarmState.fired_repeating(next + 900 * i, 0))
+}
+
+test "a repeating alarm that's set after a rollback repeats, or if it's cut may leave the one-off" {
+  var chip = rolled_back_chip()
+  with Bus = edit chip { Driver().set_time(start) }
+
+  // The call makes seven transfers, and the fourth is the save.
+  (skip, stored) = (each(0..=7), each(0..=10))
+  if skip < 7 { chip.plan(:cut(stored), skip) }
+  with Bus = edit chip {
+    Driver().set_repeating_alarm(start + 600, :seconds(600)) catch :bus_failed { expect skip < 7 }
+  }
+
+  expect next_firings(edit chip, 3)
+    == if (skip, stored) < (3, 5) {
+      [:fired(start + 3600)]
+    } else {
+      List.filled_by(3, i => AlarmState.fired_repeating(start + 600 * (i + 1), 0))
+    }
+}
