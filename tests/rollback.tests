@@ -117,3 +117,36 @@ test "a repeating alarm that's set after a rollback repeats, or if it's cut may 
       List.filled_by(3, i => AlarmState.fired_repeating(start + 600 * (i + 1), 0))
     }
 }
+
+type Turn = set_repeating | set_once | cancel | set_as_earlier | cancel_as_earlier | fire
+
+test "the alarm is the last one that was set, whichever versions take turns" (turns: List<Turn>) {
+  var chip = Chip(), expected = List<AlarmState>()
+  with Bus = edit chip { Driver().set_time(start) }
+  for index, turn in turns {
+    // Each turn has its own time and interval, so nothing that's left over can pass for them.
+    seconds = 600 + index
+    alarm: Time = start + chip.elapsed.seconds() + seconds
+    match turn {
+      :set_repeating => with Bus = edit chip {
+        Driver().set_repeating_alarm(alarm, :seconds(seconds))
+      }
+      :set_once => with Bus = edit chip { Driver().set_alarm(alarm) }
+      :cancel => with Bus = edit chip { Driver().cancel_alarm() }
+      :set_as_earlier => set_as_earlier(edit chip, alarm)
+      :cancel_as_earlier => cancel_as_earlier(edit chip)
+      :fire => _ = next_firings(edit chip, 1)
+    }
+
+    expected = match turn {
+      :set_repeating =>
+        List.filled_by(turns.size + 2, i => AlarmState.fired_repeating(alarm + seconds * i, 0))
+      :set_once | :set_as_earlier => [:fired(alarm)]
+      :cancel | :cancel_as_earlier => []
+      :fire => copy expected[min(1, expected.size)..]
+    }
+
+    var sleeper = copy chip
+    expect next_firings(edit sleeper, 2) == expected.first_items(2)
+  }
+}

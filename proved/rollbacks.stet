@@ -1,0 +1,50 @@
+// A driver from before repeating alarms takes a turn on the chip, whatever that held before.
+
+import ../bus { Bus }
+import ../driver/alarms
+import ../driver/schedules { Schedule }
+import ../rtc { Time }
+
+// Saves an alarm as each of those drivers did, and returns what this one makes of it.
+pub fn read_after_upgrade(edit chip: Registers, at: Time) -> Schedule? {
+  // **A one-off alarm stays one.**
+  claim succeeds and result == Schedule { next: at }
+
+  chip.save_as_earlier(at)
+  with Bus = edit chip { alarms.read_schedule(alarms.load()) }
+}
+
+// This driver takes that alarm away, as it does to fire it. Returns what an earlier one then finds.
+pub fn read_after_second_rollback(edit chip: Registers, at: Time) -> u32 {
+  // **It doesn't come back.**
+  claim succeeds and result == 0
+
+  chip.save_as_earlier(at)
+  with Bus = edit chip { alarms.erase(alarms.load()) }
+  chip.bytes.load_le32(if chip.bytes[20] == chip.bytes[25] { 16 } else { 21 })
+}
+
+// Only the memory matters here, and no transfer fails.
+pub data Registers { bytes: [u8; 64] }
+
+fn Registers.save_as_earlier(edit self, at: Time) {
+  if @bytes[20] == @bytes[25] {
+    @bytes.store_le32(21, u32(at))
+    @bytes[25] = @bytes[20] ^ 1
+  } else {
+    @bytes.store_le32(16, u32(at))
+    @bytes[20] = @bytes[25]
+  }
+}
+
+Registers is Bus {
+  fn read(self, first: u8, edit bytes: [u8]) -> Bus.read {
+    bytes.copy_from(@bytes[first..first + bytes.size])
+    :done
+  }
+
+  fn write(edit self, first: u8, bytes: [u8]) -> Bus.write {
+    @bytes[first..first + bytes.size].copy_from(bytes)
+    :done
+  }
+}
