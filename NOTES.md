@@ -12,7 +12,7 @@
 2. My alarm never fires early, by the chip's clock.
 3. My one-off alarm fires once, however far off it is, and whatever restarts or bus failures come
    first. It may be lost to a power cut just as it fires, or to a failed poll and then a restart. It
-   never fires twice.
+   never fires twice, whichever version of the driver set it.
 4. If my product sleeps until the chip wakes it, it isn't left asleep past its alarm, or past any
    occurrence of a repeating one.
 5. Time spent with a stopped oscillator is never used to estimate drift.
@@ -85,6 +85,7 @@
 - If a failed poll of a repeating alarm is followed by a replacement or a cancel that fails too, the old
   alarm goes on. A restart before the next good poll may leave that call's result instead.
 - An earlier version of the driver can misread a chip that has had a repeating alarm, so after going
-  back to one, set or cancel the alarm. It also learns the drift afresh if the measurement in progress
-  has the clock moved by more than about two minutes in all.
+  back to one, set or cancel the alarm, and repeat that call until it succeeds. A one-off alarm that it
+  sets stays one after an upgrade. It also learns the drift afresh if the measurement in progress has
+  the clock moved by more than about two minutes in all.
 - A chip has one `Driver` at a time. Only that one remembers a firing that a failed poll took away.

@@ -175,6 +175,8 @@ The proofs don't say that a call on a working bus succeeds. That's only tested.
 - Seconds and digits convert back and forth exactly, and no other digits are accepted.
 - If the crystal is steady and each measurement is out by at most two seconds, the estimate is within
   6 ppm.
+- An alarm that a driver from before repeating alarms has saved in full is read as a one-off, whatever
+  the chip held before. Once it's erased to fire, such a driver doesn't find it again.
 - Only `clear_battery_warning` clears the battery flag.
 - A transfer that fails is its call's last, so a power cut leaves the chip as a failure would.
 - No driver call panics or loops forever, as long as the bus doesn't.

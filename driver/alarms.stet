@@ -165,7 +165,8 @@ pub fn resume(suspended: Time?, time: Time) {
 }
 
 // The record holds the time of the next occurrence, or 0 if there's no alarm. A repeating alarm
-// also has an interval, in one of two slots, and the record's tag says which.
+// also has an interval, in one of two slots, and the record's tag says which. Each save of one
+// changes the tag, so an alarm whose tags are equal is a one-off, whatever they are.
 pub fn load() -> Record<4> { Record<4>.load(alarm_record) }
 
 const first_slot = 1
@@ -196,7 +197,10 @@ pub fn save(take record: Record<4>, schedule: Schedule) {
 pub fn erase(take record: Record<4>) {
   claim if succeeds { last Bus.write(_, slot) returned :done and slot.le32(0) == 0 }
 
-  record.save([0; 4])
+  // An earlier version takes the second slot if the tags differ, so after a rollback it could find
+  // its own alarm there, and fire it again.
+  tag = if record.has_equal_tags() { record.tag() } else { 0 }
+  record.save([0; 4], tag)
 }
 
 pub fn read_schedule(record: Record<4>) -> Schedule? {
@@ -204,7 +208,8 @@ pub fn read_schedule(record: Record<4>) -> Schedule? {
   if seconds == 0 { return none }
 
   next = Time.of(seconds) else fail Problem.garbled
-  if record.tag() != first_slot and record.tag() != second_slot { return Schedule { next } }
+  has_interval = record.tag() == first_slot or record.tag() == second_slot
+  if not has_interval or record.has_equal_tags() { return Schedule { next } }
 
   interval = read_registers<4>(slot_address(record.tag())).load_le32(0)
   Schedule { next, repeat: decode(interval) else fail Problem.garbled }

@@ -4,7 +4,8 @@
 // marks' lowest bits are equal, and otherwise the second is. A save writes the spare slot in one
 // transfer, whose last byte is the mark that makes it current. A new chip's record is all zeros.
 //
-// The rest of a mark is a tag, which is saved along with the value. Earlier versions left it at 0.
+// The rest of a mark is a tag, which is saved along with the value. Earlier versions had no tags.
+// They compared whole marks, and a save copied the other slot's tag.
 
 import ./transfers { read_registers, write_registers }
 
@@ -23,6 +24,9 @@ pub fn Record.load<size>(address: Address) -> Record<size> {
 pub fn Record.value<size>(self) -> [u8; size] { current_value<size>(@memory) }
 
 pub fn Record.tag<size>(self) -> Tag { current_tag<size>(@memory) }
+
+// This is always true after an earlier version's save.
+pub fn Record.has_equal_tags<size>(self) -> Bool { @memory[size] / 2 == @memory[2 * size + 1] / 2 }
 
 pub fn Record.save<size>(take self, value: [u8; size], tag: Tag = 0) {
   (offset, slot) = plan_save<size>(@memory, value, tag)

@@ -13,11 +13,12 @@ pub spec fn alarm_in(memory: Memory) -> Int {
   if is_first(memory[4], memory[9]) { memory.load_le32(0) } else { memory.load_le32(5) }
 }
 
-// The interval that the alarm's tag points to, or 0 for a one-off alarm.
+// The interval that the alarm's tag points to, or 0 for a one-off alarm. A tag that's the same as
+// the other slot's was only copied from there.
 pub spec fn interval_in(memory: Memory) -> u32 {
   opaque
 
-  slot_in(memory, tag_in(memory))
+  slot_in(memory, own_tag_in(memory))
 }
 
 pub spec fn drift_in(m: Memory) -> [u8; 13] {
@@ -35,6 +36,10 @@ spec fn is_first(first_mark: u8, second_mark: u8) -> Bool { first_mark % 2 == se
 
 spec fn tag_in(memory: Memory) -> Int {
   (if is_first(memory[4], memory[9]) { memory[4] } else { memory[9] }) / 2
+}
+
+spec fn own_tag_in(memory: Memory) -> Int {
+  if memory[4] / 2 == memory[9] / 2 { 0 } else { tag_in(memory) }
 }
 
 spec fn slot_in(memory: Memory, tag: Int) -> u32 {
@@ -59,7 +64,7 @@ pub spec fn reads_memory(memory: Memory, first: u8, bytes: [u8]) -> Bool {
       and bytes[9] == memory[9]
       and alarm_in(memory)
         == if is_first(bytes[4], bytes[9]) { bytes.load_le32(0) } else { bytes.load_le32(5) }
-      and interval_in(memory) == slot_in(memory, tag_in(memory))
+      and interval_in(memory) == slot_in(memory, own_tag_in(memory))
     (26, 28) => bytes[13] == memory[23]
       and bytes[27] == memory[37]
       and drift_in(memory)[..]
@@ -85,7 +90,8 @@ pub spec fn writes_memory(
         keeps_alarm
       } else {
         alarm_in(after) == bytes.load_le32(0)
-          and interval_in(after) == slot_in(before, bytes[4] / 2)
+          and interval_in(after)
+            == if bytes[4] / 2 == tag_in(before) { 0 } else { slot_in(before, bytes[4] / 2) }
       }
     (26 | 40, 14) if switches(before[23], before[37], first == 26, bytes[13]) => keeps_alarm
       and if stored < 14 { keeps_drift } else { drift_in(after)[..] == bytes[..13] }
