@@ -405,3 +405,25 @@ test "a damaged estimate is learned again, and not from a measurement under its 
   expect correct_after(edit chip, 24h * 180).drift_ppb is none
   expect is_near(correct_after(edit chip, 24h * 30), 50_000, 800)
 }
+
+test "a pause before a correction reads a new minute is neither drift nor lost" {
+  var chip = started_chip(0)
+  chip.pass(120h - 300us - chip.elapsed)
+  chip.plan(:delay(each(20s, 50s, 57s, 0s)), skip: 1)
+  expect (with Bus = edit chip { Driver().correct(start + 431_999) })
+    == Correction { error: 0, lesson: :learned, drift_ppb: 0 }
+  reading = with Bus = edit chip { Driver().now() }
+  expect reading.time == true_time(chip) and not reading.lost_time
+}
+
+test "a change of minute on a slow bus doesn't make a true time implausible"
+    with Bus = Chip(199_000) {
+  Driver().set_time(start)
+  Bus.pass(900ms)
+  Bus.byte_time = 30ms
+  began = Bus.elapsed
+  _ = Driver().correct(start)
+  Bus.pass(began + 4_977_900ms - Bus.elapsed)
+  expect Driver().correct(start + 4977)
+    == Correction { error: 2, lesson: :measuring, drift_ppb: none }
+}
