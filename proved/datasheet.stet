@@ -60,7 +60,7 @@ pub spec fn may_read(
   match (first, bytes.size) {
     (0, 6) if after.is_held and after.has_real_date => date_in(bytes) == after.time
     (0, 8) => {
-      is_in_transfer = before.time <= instants[0] <= after.time
+      is_in_transfer = before.time <= instants[0] <= instants[6] <= after.time
       is_status_of(after, bytes[7])
         and (after.is_held or (is_in_transfer and was_read_at(bytes, instants)))
     }
@@ -177,7 +177,7 @@ pub type AnyChip {
   pub readonly moved: Int = 0,
 
   // What the last transfer did.
-  instants: [Time; 7] = [last_time; 7],
+  pub readonly instants: [Time; 7] = [last_time; 7],
   stored: Size = 0,
 }
   claim may_pass(@before_reads, @state)

@@ -427,3 +427,36 @@ test "a change of minute on a slow bus doesn't make a true time implausible"
   expect Driver().correct(start + 4977)
     == Correction { error: 2, lesson: :measuring, drift_ppb: none }
 }
+
+type ByteMicros = Int where 1 <= it <= 30_000
+type PauseMs = Int where 0 <= it <= 57_000
+
+// The two chips and their references are half a minute apart, and both tick during the first read.
+test "a change of minute makes no difference to a correction" (
+  byte_micros: ByteMicros,
+  pause_ms: PauseMs,
+  is_stop: Bool,
+) {
+  (days, ahead) = each((1, 0), (5, 0), (5, 3), (5, 3600))
+  tick_before_byte = each(0..=8)
+  var corrections = List<Correction>()
+  for since in [start, start + 30] {
+    var chip = chip_at(since)
+    with Bus = edit chip {
+      expect Driver().correct(since).lesson == :started
+      Bus.byte_time = 1us * byte_micros
+      Bus.pass(24h * days - Bus.byte_time * (tick_before_byte + 1) - Bus.elapsed)
+      first_read = since + (Bus.elapsed + Bus.byte_time).seconds()
+      Bus.plan(if is_stop { :stop(1ms * pause_ms) } else { :delay(1ms * pause_ms) }, skip: 1)
+      corrections.push(Driver().correct(first_read + ahead))
+      expect corrections.last()?.error == -ahead
+
+      Bus.byte_time = 0s
+      reading = Driver().now()
+      expect reading.lost_time == is_stop
+      expect is_stop or reading.time == since + Bus.elapsed.seconds() + ahead
+    }
+  }
+
+  expect corrections[0] == corrections[1]
+}

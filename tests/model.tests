@@ -143,10 +143,13 @@ fn World.call(edit self, call: Call) {
   } else if @rng.below(4) == 0 {
     @chip.plan(:stop(20s), skip)
   } else if @rng.below(4) == 0 {
-    @chip.plan(:delay(@pick([1s, 20s, 60s])), skip)
+    pause = @pick([1s, 20s, 60s])
+    @chip.plan(:delay(pause), skip)
 
-    // If the chip is read late, the reference is no longer right, and no driver could know.
-    if call is :correct | :mislead and skip <= 1 { @are_references_right = false }
+    // If the chip is read late, the reference is no longer right, and no driver could know. Nor
+    // could it if a change of minute goes by between two reads.
+    is_unseen = skip == 0 or (skip == 1 and pause > 57s)
+    if call is :correct | :mislead and is_unseen { @are_references_right = false }
   }
 
   was_held = held_time(@chip) is none
