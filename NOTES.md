@@ -27,6 +27,8 @@
 11. However wrong a time that I set by hand is, its error never shows up as drift.
 12. Setting the time never starts or completes a measurement, and never changes the estimate or the
     trim, except as in the open question.
+13. Within README.md's limit on pauses, a change of minute during a correction never affects what it
+    learns.
 
 ## Other rules
 - Only `clear_battery_warning` ends the battery warning, which survives restarts and setting the time.
@@ -74,9 +76,10 @@
 - Past measurements count for at most a year against a new one.
 - The trim reaches from -128 to 127 ppm. A crystal beyond that gets all there is.
 - A correction keeps the chip's fraction of a second, so the chip can be up to a second out after it.
-- A correction allows for a pause on the bus between reading the clock and holding it. A pause before
-  that read leaves the clock slow with no warning. So does one between the hold and the clearing of
-  the stopped flag, or any before that clearing on a half-set clock.
+- A correction allows for a pause on the bus between first reading the clock and holding it. A pause
+  before that read is taken for drift, and leaves the clock slow with no warning. One between the hold
+  and the clearing of the stopped flag leaves it slow with no warning too, as does any before that
+  clearing on a half-set clock.
 - `set_time` allows for no pause, so one before the hold leaves the clock slow with no warning. If it
   finds a measurement on a running clock, a stop or lost ticks later in the call leave `lost_time`.
   Otherwise it clears the stopped flag just after the hold begins, and only later ones do.

@@ -114,6 +114,15 @@ A core only switches tasks at a wait, so this is what keeps its other tasks from
 transfers of a call. It doesn't keep other cores or programs out, and the driver has no lock. So use
 one `Driver` for a chip, from one core, and let nothing else write to the chip.
 
+### Pauses
+A correction's error is the clock's error when the call first reads it. A pause before that read is
+taken for drift, so make the call as soon as you have the time.
+
+If the minute changes during that read, the call reads again. **The limit on a pause between those
+two reads is 57 seconds.** Within it, the pause neither counts as drift nor leaves the clock slow.
+Beyond it, a change of minute can go by unseen. Each one that does adds 60 seconds to the error, which
+may be learned as drift, and leaves the clock a minute slow with no warning.
+
 ## What's proved
 ### Through a product's life
 The proofs in proved/ run the real driver on any chip that keeps to the datasheet. They hold after
@@ -173,6 +182,8 @@ The proofs don't say that a call on a working bus succeeds. That's only tested.
 - The date is never torn, wherever the ticks fall, and its warnings are the chip's own flags. A working
   chip's time is only turned down if it's half set, or if the minute changed during the read.
 - Seconds and digits convert back and forth exactly, and no other digits are accepted.
+- A correction's error is the clock's at the first byte that it reads, whether or not the minute
+  changes, as long as the chip counts no more than 60 seconds before its last attempt to read.
 - If the crystal is steady and each measurement is out by at most two seconds, the estimate is within
   6 ppm.
 - An alarm that a driver from before repeating alarms has saved in full is read as a one-off, whatever
@@ -196,9 +207,9 @@ no real hardware to try.
   that corrections add the right amount to the total that the limit is on.
 - That setting or correcting the time stores exactly the right time. The proofs only say that it's no
   earlier than the one given. A pause on the bus can leave it slow, and NOTES.md says when.
-- That a correction reports the chip's real error and keeps measurements within two seconds, and so
-  that the estimate ends up near the crystal's real drift. This doesn't hold if the bus pauses before
-  the correction has read the clock, since that pause is taken for drift.
+- That a correction keeps measurements within two seconds, and so that the estimate ends up near the
+  crystal's real drift. This doesn't hold if the bus pauses before the correction first reads the
+  clock, or passes the limit on pauses.
 - That an implausible correction raises no warning, and that the next one says `started`, and not
   `lost_time`, if the clock has kept running.
 - How old measurements are weighed against a new one, and which errors are implausible.

@@ -13,7 +13,7 @@ pub type Digits = [u8; 6]
 const seconds_per_day = 86_400
 const days_per_four_years = 1461
 
-type TwoDigits = Int where 0 <= it <= 99
+pub type TwoDigits = Int where 0 <= it <= 99
 type Month = Int where 1 <= it <= 12
 
 // The number of days since 2000-01-01.
@@ -110,7 +110,7 @@ spec fn shows(digits: u8, number: Int) -> Bool {
 
 fn to_bcd(number: TwoDigits) -> u8 { u8(number / 10 * 16 + number % 10) }
 
-fn from_bcd(byte: u8) -> TwoDigits? {
+pub fn from_bcd(byte: u8) -> TwoDigits? {
   tens = Int(byte) / 16
   ones = Int(byte) % 16
   if tens <= 9 and ones <= 9 { tens * 10 + ones } else { none }

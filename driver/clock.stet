@@ -5,7 +5,7 @@
 // other second costs nothing, and a change of minute costs one more transfer.
 
 import ../bus { Bus }
-import ./calendar { Time, from_digits, to_digits }
+import ./calendar { Time, from_bcd, from_digits, to_digits }
 import ./transfers {
   Problem, hold_register, read_registers, status_register, time_register, write_registers,
 }
@@ -54,10 +54,35 @@ pub fn read_clock() -> Reading {
   claim never uses Bus.write
 
   for _ in 0..max_attempts {
-    if decode(read_registers<8>(time_register)) is some(reading) { return reading }
+    if decode(read_frame()) is some(reading) { return reading }
   }
 
   fail Problem.unsteady
+}
+
+// Returns the clock as it was at the first transfer, in as many attempts as `read_clock` makes.
+// It's exact unless a pause lets a change of minute go by with no frame torn.
+pub fn read_clock_at_start() -> Reading {
+  claim Bus.read.calls.size <= 3
+  claim never uses Bus.write
+
+  first = read_frame()
+  if decode(first) is some(reading) { return reading }
+  if decode(read_frame()) is some(later) { return mend(first, later.time, minutes: 1) }
+  if decode(read_frame()) is some(later) { return mend(first, later.time, minutes: 2) }
+  fail Problem.unsteady
+}
+
+fn read_frame() -> Frame { read_registers<8>(time_register) }
+
+// A torn frame still has the right second and status. The rest comes from a later time, before
+// which the minute changed this often.
+fn mend(torn: Frame, later: Time, minutes: u8) -> Reading {
+  second = from_bcd(torn[0]) else fail Problem.garbled
+  if second > 59 { fail Problem.garbled }
+
+  time = Time.of((later / 60 - minutes) * 60 + second) else fail Problem.garbled
+  with_warnings(time, torn[7])
 }
 
 // Returns none if the minute changed during the read.
@@ -95,8 +120,12 @@ fn decode(frame: Frame) -> Reading? {
   if frame[6] < frame[0] { return none }
 
   digits = [frame[0], frame[1], frame[2], frame[3], frame[4], frame[5]]
+  with_warnings(from_digits(digits) else fail Problem.garbled, status)
+}
+
+fn with_warnings(time: Time, status: u8) -> Reading {
   Reading {
-    time: from_digits(digits) else fail Problem.garbled,
+    time,
     battery_failed: (status & battery_bit) != 0,
     lost_time: (status & stopped_bit) != 0,
   }

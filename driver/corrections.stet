@@ -7,7 +7,7 @@
 
 import ./alarms { Alarm }
 import ./calendar { Time, last_time }
-import ./clock { clear_stopped_flag, hold, read_clock, release }
+import ./clock { clear_stopped_flag, hold, read_clock_at_start, release }
 import ./drift { DriftPpb, Estimate, Gain, Knowledge, Lesson, Run, Weight, learn, trim_for }
 import ./records { Record }
 import ./transfers { Problem, drift_record, trim_register, write_registers }
@@ -64,7 +64,7 @@ pub fn correct(reference: Time, alarm: Alarm) -> Correction {
   // **A stop is never measured.** Only a time that the chip vouches for is learned from.
   claim before learn(_, chip_time, _) {
     if chip_time is some(time) {
-      last read_clock returned now and now.time == time and not now.lost_time
+      last read_clock_at_start returned now and now.time == time and not now.lost_time
     }
   }
 
@@ -86,7 +86,7 @@ pub fn correct(reference: Time, alarm: Alarm) -> Correction {
   }
 
   // The time comes first, since that's when the reference was right.
-  reading = some(read_clock()) catch :not_set { none }
+  reading = some(read_clock_at_start()) catch :not_set { none }
   chip_time = if reading is some(now) and not now.lost_time { now.time } else { none }
   record = Record<13>.load(drift_record)
   (known, lesson) = learn(decode(record.value()), chip_time, reference)

@@ -34,7 +34,7 @@ pub fn correct(edit watched: WatchedChip, edit driver: Driver, reference: Time) 
   proof {
     unfold Driver.correct
     unfold corrections.correct
-    unfold clock.read_clock
+    unfold clock.read_clock_at_start
     unfold transfers.read_registers
     unfold transfers.write_registers
   }

@@ -466,7 +466,7 @@ pub fn Product.correct(edit self, reference: Time) -> Correction {
     unfold clock.write_time
     unfold Alarm.suspend
     unfold alarms.resume
-    unfold clock.read_clock
+    unfold clock.read_clock_at_start
     unfold Record.load
     unfold Record.value
     unfold Record.save

@@ -460,3 +460,45 @@ test "a change of minute makes no difference to a correction" (
 
   expect corrections[0] == corrections[1]
 }
+
+test "a correction counts each change of minute that tears a read, and makes three at most" {
+  delays = each(1, 2)
+  var chip = chip_at(start + 59)
+  chip.pass(1s - chip.byte_time * 4)
+  for skip in 1..=delays { chip.plan(:delay(1m - chip.byte_time * 8), skip) }
+  with Bus = edit chip {
+    if delays == 1 { expect Driver().correct(start + 59).error == 0 }
+    if delays == 2 { expect Driver().correct(start + 59) fails :unsteady }
+  }
+
+  expect chip.transfers == if delays == 1 { 11 } else { 3 }
+}
+
+test "a change of minute that goes by in a long pause is taken for error"
+    with Bus = chip_at(start + 59) {
+  Bus.pass(1s - Bus.byte_time * 4)
+  Bus.plan(:delay(70s), skip: 1)
+  expect Driver().correct(start + 59).error == 60
+}
+
+// A chip whose first read has this byte in place of the second.
+type GlitchyChip { chip: Chip, second: u8 }
+
+GlitchyChip is Bus {
+  fn read(edit self, first: u8, edit bytes: [u8]) -> Bus.read {
+    outcome = with Bus = edit @chip { Bus.read(first, edit bytes) }
+    if @chip.transfers == 1 { bytes[0] = @second }
+    outcome
+  }
+
+  fn write(edit self, first: u8, bytes: [u8]) -> Bus.write {
+    with Bus = edit @chip { Bus.write(first, bytes) }
+  }
+}
+
+test "a correction refuses a torn read that no working chip could give" {
+  (time, second) = each<(Time, u8)>((start, 0x60), (start, 0x5a), (first_time, 0x59))
+  var glitchy = GlitchyChip { chip: chip_at(time), second }
+  with Bus = edit glitchy { expect Driver().correct(start) fails :garbled }
+  expect glitchy.chip.transfers == 2
+}
