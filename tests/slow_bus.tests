@@ -1,0 +1,83 @@
+// The limit that README.md gives on the bus's speed.
+import ../bus { Bus }
+import ../rtc { Driver, Lesson, Time }
+import ../simulator { Chip }
+import ./corrections { is_near, start, started_chip, true_time }
+import ./helpers { day }
+
+type Pace =
+  | per_byte(Duration)
+  | per_transfer(Duration)  // The bytes are spread over this time.
+
+  // Each transfer takes this long. A hold comes at the start of its transfer, and any other bytes
+  // at the end of theirs, which is the worst that they could do.
+  | uneven(Duration)
+
+type SlowBus { chip: Chip, pace: Pace }
+
+SlowBus is Bus {
+  fn read(edit self, first: u8, edit bytes: [u8]) -> Bus.read {
+    @begin(bytes.size, is_hold: false)
+    with Bus = edit @chip { Bus.read(first, edit bytes) }
+  }
+
+  fn write(edit self, first: u8, bytes: [u8]) -> Bus.write {
+    is_hold = first == 8 and bytes == [1]
+    @begin(bytes.size, is_hold)
+    outcome = with Bus = edit @chip { Bus.write(first, bytes) }
+    if is_hold and @pace is :uneven(time) { @chip.pass(time) }
+    outcome
+  }
+}
+
+fn SlowBus.begin(edit self, size: Size, is_hold: Bool) {
+  @chip.byte_time = match @pace {
+    :per_byte(time) => time
+    :per_transfer(time) => time / size
+    :uneven(_) => 0s
+  }
+
+  if not is_hold and @pace is :uneven(time) { @chip.pass(time) }
+}
+
+type Condition = healthy | new | stopped | half_set | half_set_and_stopped
+
+// Returns a chip whose crystal is 200 ppm fast.
+fn fast_chip(clock: Condition, has_alarm: Bool) -> Chip {
+  var chip = if clock is :new { Chip(200_000) } else { started_chip(200_000) }
+  with Bus = edit chip {
+    if has_alarm { Driver().set_alarm(start + day) }
+    if clock is :half_set | :half_set_and_stopped { _ = Bus.write(8, [1]) }
+    if clock is :stopped | :half_set_and_stopped { Bus.stop_for(1h) }
+  }
+
+  chip
+}
+
+test "a change of time on a slow bus leaves no warning, at any point in the second" {
+  var bus = SlowBus {
+    chip: fast_chip(each(Condition.all), has_alarm: each(false, true)),
+    pace: each(Pace.per_byte(30ms), :per_transfer(150ms), :uneven(150ms)),
+  }
+
+  is_rough = each(false, true)
+  for wait in 0..100 {
+    var trial = copy bus
+    trial.chip.pass(10ms * wait)
+    time = true_time(trial.chip) + 1
+    with Bus = edit trial {
+      if is_rough { Driver().set_time(time) } else { _ = Driver().correct(time) }
+      expect not Driver().now().lost_time
+    }
+  }
+}
+
+test "monthly corrections learn the drift when each transfer takes 150 ms" {
+  var bus = SlowBus { chip: Chip(37_400), pace: :per_transfer(150ms) }
+  for months, lesson in [Lesson.lost_time, :started, :learned] {
+    bus.chip.pass(720h * months - bus.chip.elapsed)
+    reference = true_time(bus.chip)
+    correction = with Bus = edit bus { Driver().correct(reference) }
+    expect correction.lesson == lesson and (months < 2 or is_near(correction, 37_400, 1000))
+  }
+}
