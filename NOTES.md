@@ -29,6 +29,8 @@
     trim, except as in the open question.
 13. Within README.md's limit on pauses, a change of minute during a correction never affects what it
     learns.
+14. On a bus within README.md's limit on speed, changing the time never costs the clock a tick. The new
+    time can still take effect late, by as much as README.md says.
 
 ## Other rules
 - Only `clear_battery_warning` ends the battery warning, which survives restarts and setting the time.
@@ -39,8 +41,8 @@
   poll of a pending one fail with `not_set` until the time is set again.
 - A half-set clock with a pending alarm keeps the product awake, until the time is set or the alarm is
   canceled. A product that has no source of time has to cancel it, or run its battery down.
-- The clock is held while the time is changed. If the bus pauses then, so that the hold lasts over a
-  second, ticks can be lost. The call still succeeds, and the next reading has `lost_time`.
+- The clock is held while the time is changed. If the bus pauses then, or is so slow that the hold lasts
+  a second, ticks can be lost. The call still succeeds, and the next reading has `lost_time`.
 - A call that fails may have taken effect. If setting either kind of alarm fails, the old or the new is
   left whole. A cancel that fails leaves it whole or gone.
 - While there's an alarm, the wake line is on for the length of a change to the time.

@@ -6,7 +6,7 @@ DATASHEET.md describes it.
 
 ## Using it
 Add the package with `stet add DIR acme/rtc`. This program runs on the simulated chip. For a real one,
-provide the two operations of `Bus` (bus.stet) instead, within the limit below.
+provide the two operations of `Bus` (bus.stet) instead, within the limits below.
 
 ```stet
 import acme/rtc
@@ -114,6 +114,33 @@ A core only switches tasks at a wait, so this is what keeps its other tasks from
 transfers of a call. It doesn't keep other cores or programs out, and the driver has no lock. So use
 one `Driver` for a chip, from one core, and let nothing else write to the chip.
 
+### Speed
+Setting or correcting the time holds the clock for up to 6 transfers, with 29 bytes in all. **The limit
+is that those take 999 ms or less,** counting any gaps between them:
+
+    6 × (overhead of a transfer) + 29 × (time for a byte) ≤ 999 ms
+
+So a bus with no pauses is within it if its bytes take up to 34 ms each, or if its transfers take up to
+166 ms each. Then a change of time loses no tick and leaves `lost_time` off, whether the clock was
+healthy, new, stopped or half set.
+
+Beyond the limit, the call still succeeds, but it can lose ticks. The clock is then slow by that many
+seconds, and `lost_time` is on, so the measurement of drift ends. The slower the bus, the more often
+that happens, and if it happens every time, nothing is ever learned. The chip also fails any transfer
+that lasts over a second, and the longest has 28 bytes.
+
+**A slow bus can leave the clock late with no warning, even within the limit.** The time that you give
+takes effect partway through the call, so the clock is late by however long the call took to get there.
+That's on top of the fraction of a second that the chip keeps, which can be up to a second either way.
+
+| Call | The time takes effect | At 30 ms a byte | At 150 ms a transfer |
+|-|-|-|-|
+| `correct` | At the first byte that it reads | 0.03 s late | Up to 0.15 s late |
+| `set_time`, or `correct` on a half-set clock | At the hold, after up to 5 transfers and 52 bytes | Up to 1.56 s late | Up to 0.75 s late |
+
+So at 30 ms a byte, a setting or a half-set clock can be two whole seconds late, and up to 2.56 seconds
+behind with the fraction.
+
 ### Pauses
 A correction's error is the clock's error when the call first reads it. A pause before that read is
 taken for drift, so make the call as soon as you have the time.
@@ -184,6 +211,7 @@ The proofs don't say that a call on a working bus succeeds. That's only tested.
 - Seconds and digits convert back and forth exactly, and no other digits are accepted.
 - A correction's error is the clock's at the first byte that it reads, whether or not the minute
   changes, as long as the chip counts no more than 60 seconds before its last attempt to read.
+- A setting or a correction that succeeds has held the clock for at most 6 transfers and 29 bytes.
 - If the crystal is steady and each measurement is out by at most two seconds, the estimate is within
   6 ppm.
 - An alarm that a driver from before repeating alarms has saved in full is read as a one-off, whatever
@@ -201,8 +229,8 @@ no real hardware to try.
   time of day has just come.
 - That the product is woken just once a day, apart from at an alarm's occurrences.
 - That a chip which an earlier version wrote keeps its alarm, its drift and its measurement.
-- That a correction or a setting costs a healthy clock no ticks, at any bus speed that the chip allows,
-  as long as there's no pause between its transfers.
+- That a correction or a setting loses no ticks on a bus within the limit on speed, and how late it
+  leaves the clock.
 - That a chip which is set by hand goes on to learn exactly what its twin does without the settings, and
   that corrections add the right amount to the total that the limit is on.
 - That setting or correcting the time stores exactly the right time. The proofs only say that it's no

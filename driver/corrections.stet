@@ -3,7 +3,7 @@
 // Each change is made inside one hold. If it's cut short, the chip stays held, and the next
 // change treats that like a stopped oscillator. So no run is measured across half a change.
 //
-// A hold that lasts over a second can lose ticks, so all that can be done outside it is.
+// A hold that lasts over a second can lose ticks, so each is kept to six transfers and 29 bytes.
 
 import ./alarms { Alarm }
 import ./calendar { Time, last_time }
@@ -104,8 +104,13 @@ pub fn correct(reference: Time, alarm: Alarm) -> Correction {
     if ticks < 0 { fail Problem.garbled }
     time = min(reference + ticks, last_time)  // The chip itself stops there.
     save(record, encode(known))
-    write_trim(known.estimate)
+
+    // A stopped clock's hold has already cleared the flag and read the time. Its estimate hasn't
+    // changed, so its trim can wait.
+    has_stopped = reading is some(found) and found.lost_time
+    if not has_stopped { write_trim(known.estimate) }
     finish_change(time, suspended)
+    if has_stopped { write_trim(known.estimate) }
   }
 
   Correction { error, lesson, drift_ppb: known.estimate?.ppb }

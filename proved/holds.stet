@@ -19,6 +19,8 @@ pub fn change_time(edit driver: Driver, time: Time, is_rough: Bool) -> Meter use
     result.transfers <= 6 and result.bytes <= 29 and not result.is_holding
   }
 
+  claim if succeeds and is_rough { result.transfers > 0 }
+
   proof {
     unfold Driver.correct
     unfold Driver.set_time

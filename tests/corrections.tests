@@ -76,7 +76,7 @@ test "frequent corrections over a slow bus don't bias the estimate" {
   expect is_near(latest, ppb, 2000)
 }
 
-test "a correction doesn't stop a healthy clock, however slow the bus" {
+test "a correction doesn't stop a perfect crystal's clock, however slow the bytes" {
   var chip = measuring_chip(0)
   if each(true, false) {
     alarm = true_time(chip) + each(0, day)
@@ -501,4 +501,12 @@ test "a correction refuses a torn read that no working chip could give" {
   var glitchy = GlitchyChip { chip: chip_at(time), second }
   with Bus = edit glitchy { expect Driver().correct(start) fails :garbled }
   expect glitchy.chip.transfers == 2
+}
+
+test "a damaged estimate's trim goes with it, even if the clock has stopped" {
+  var chip = measuring_chip(50_000)
+  _ = correct_after(edit chip, 24h * 30)
+  for top_of_ppb in [u8(29), 43] { chip.poke(top_of_ppb, [0x40]) }
+  chip.stop_for(1m)
+  expect correct_after(edit chip, 0s).drift_ppb is none and chip.peek(9) == 0
 }
