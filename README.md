@@ -104,6 +104,14 @@ one, so it's learned from. Nor can the driver judge the time that starts a measu
 the one after an implausible time. Either can leave a bad trim, so a doubtful source belongs with
 `set_time`.
 
+**A bad estimate takes years to fade,** and no call forgets it. The past counts for up to a year against
+each new measurement, so a month of true time may take away only 8% of the error, and halving it takes
+about nine months. Say that a crystal is perfect, and a year into a measurement, one correction is an
+hour behind. That's learned as 114 ppm, and the trim then loses the clock about 5 minutes a month. With
+a true correction every 30 days, the first says `implausible` and the second `started`. The estimate is
+105 ppm after the third, 52 after the 12th and 20 after the 24th. It's only within 6 ppm after the 40th,
+which is over three years on.
+
 ## Providing a real bus
 **The operations of `Bus` may not wait.** The compiler refuses a provider that sleeps, runs a program
 such as `i2ctransfer`, reads a pipe or a file, or calls any operation that's declared with `within`.

@@ -510,3 +510,17 @@ test "a damaged estimate's trim goes with it, even if the clock has stopped" {
   chip.stop_for(1m)
   expect correct_after(edit chip, 0s).drift_ppb is none and chip.peek(9) == 0
 }
+
+// This is README.md's example.
+test "an estimate from a wrong time takes years of true ones to fade" {
+  var chip = started_chip(0)
+  expect correct_after(edit chip, 24h * 365, ahead: -3600)
+    == Correction { error: 3600, lesson: :learned, drift_ppb: 114_168 }
+
+  var monthly = List<Correction>()
+  for _ in 0..40 { monthly.push(correct_after(edit chip, 24h * 30)) }
+  expect monthly[..3].map(correction => correction.lesson) == [:implausible, :started, :learned]
+  expect is_near(monthly[2], 105_500, 1000) and monthly[2].error is some(-296 | -295)
+  expect is_near(monthly[11], 52_000, 1000) and is_near(monthly[23], 20_000, 1000)
+  expect not is_near(monthly[38], 0, 6000) and is_near(monthly[39], 0, 6000)
+}
