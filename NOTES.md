@@ -1,10 +1,7 @@
 # Notes
 
 ## Open questions
-- **May setting the time finish the trim of a correction that was cut short?** Such a correction can
-  save a new estimate, and leave the clock half set before it writes the trim. Rule 12 would keep the
-  old trim until the next correction, but the trim is proved to go with the estimate on any clock that
-  isn't half set. For now that wins, so in this one case `set_time` writes the correction's trim.
+None.
 
 ## Rules that must always hold
 1. The time I'm given is one that the chip really held during my call, even at midnight on New Year's
@@ -18,7 +15,7 @@
 5. Time spent with a stopped oscillator is never used to estimate drift.
 6. If the backup battery ever failed, I'm warned until I clear the warning.
 7. With no alarm, nothing wakes my product. Setting the time only leaves the wake line on if the alarm
-   is then due, or if the call is cut short.
+   is then due or its time of day has just come, or if the call is cut short.
 8. A correction that was reported as implausible never starts, adds to or completes a measurement of
    drift.
 9. A repeating alarm keeps to its schedule until I replace or cancel it, or the calendar ends. No
@@ -26,7 +23,7 @@
 10. No occurrence fires early or twice, or both fires and is counted as missed.
 11. However wrong a time that I set by hand is, its error never shows up as drift.
 12. Setting the time never starts or completes a measurement, and never changes the estimate or the
-    trim, except as in the open question.
+    trim, except that it may finish the trim of a correction that was cut short.
 13. Within README.md's limit on pauses, a change of minute during a correction never affects what it
     learns.
 14. On a bus within README.md's limit on speed, changing the time never costs the clock a tick. The new

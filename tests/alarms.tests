@@ -223,3 +223,13 @@ test "an alarm that makes no sense is reported, and can be canceled" with Bus = 
   driver.cancel_alarm()
   expect driver.poll_alarm() == :idle
 }
+
+test "a setting leaves the wake line on if the alarm's time of day has just come"
+    with Bus = chip_at(start) {
+  var driver = Driver()
+  driver.set_alarm(start + 10 * day)
+  Bus.pass(Bus.until_tick() - 5ms)
+  driver.set_time(start + day - 1)
+  expect Bus.is_wake_line_on()
+  expect driver.poll_alarm() == :waiting(start + 10 * day) and not Bus.is_wake_line_on()
+}

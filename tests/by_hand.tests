@@ -213,7 +213,6 @@ test "a setting leaves the trim alone, even if the estimate is damaged" {
   expect is_near(correct_after(edit chip, 24h * 30), 50_000, 800)
 }
 
-// NOTES.md has this as an open question.
 test "a setting finishes the trim of a correction that was cut short" {
   var chip = started_chip(50_000)
   chip.pass(24h * 30)
