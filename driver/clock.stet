@@ -54,7 +54,7 @@ pub fn read_clock() -> Reading {
   claim never uses Bus.write
 
   for _ in 0..max_attempts {
-    if decode(read_frame()) is some(reading) { return reading }
+    if decode(read_registers<8>(time_register)) is some(reading) { return reading }
   }
 
   fail Problem.unsteady
@@ -66,18 +66,29 @@ pub fn read_clock_at_start() -> Reading {
   claim Bus.read.calls.size <= 3
   claim never uses Bus.write
 
-  first = read_frame()
+  first = read_registers<8>(time_register)
   if decode(first) is some(reading) { return reading }
-  if decode(read_frame()) is some(later) { return mend(first, later.time, minutes: 1) }
-  if decode(read_frame()) is some(later) { return mend(first, later.time, minutes: 2) }
+
+  second = read_registers<8>(time_register)
+  if decode(second) is some(later) { return mend(first, later.time, minutes: 1) }
+
+  third = read_registers<8>(time_register)
+  if decode(third) is some(later) { return mend(first, later.time, minutes: 2) }
   fail Problem.unsteady
 }
-
-fn read_frame() -> Frame { read_registers<8>(time_register) }
 
 // A torn frame still has the right second and status. The rest comes from a later time, before
 // which the minute changed this often.
 fn mend(torn: Frame, later: Time, minutes: u8) -> Reading {
+  claim if succeeds { result.lost_time == (torn[7] % 2 == 1) }
+  claim every instants: [Time; 7] {
+    if was_read_at(torn, instants) and instants[0] / 60 + minutes <= later / 60 {
+      succeeds and result.time == (later / 60 - minutes) * 60 + instants[0] % 60
+    }
+  }
+
+  claim if succeeds and minutes > 0 { result.time < later }
+
   second = from_bcd(torn[0]) else fail Problem.garbled
   if second > 59 { fail Problem.garbled }
 

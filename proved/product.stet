@@ -333,7 +333,7 @@ pub fn Product.poll_alarm(edit self) -> AlarmState {
     or (fails and (alarm <= @chip.state.time or not (old self).is_alarm_saved()))
 
   claim if succeeds and result is :waiting(at) { lets_sleep(@chip.state, at, old @chip.state.time) }
-  claim never fails :garbled
+  claim never fails :garbled by { cases schedule is some(pending) and pending.repeats() }
   claim if fails :not_set { old @chip.state.is_held }
 
   // These calls are too large for a proof to open them unless it's asked to.
@@ -402,7 +402,7 @@ pub fn Product.set_time(edit self, time: Time) {
   }
 
   claim if succeeds { time <= @chip.state.time and not @chip.state.is_held }
-  claim never fails :garbled | :not_set
+  claim never fails :garbled | :not_set by { cases (old self).has_unreported_repeating() }
 
   // These calls are too large for a proof to open them unless it's asked to.
   proof {
