@@ -1,7 +1,10 @@
 # Notes
 
 ## Open questions
-None.
+- **Is it enough that an earlier driver's one-off alarm is only safe once it's saved in full?** If that
+  driver replaces a repeating alarm, and its save is cut short before the last byte, the chip can look
+  just as if the repeating alarm had moved on to that time. For now it's taken to repeat, since one in
+  the field must go on. Canceling first, or repeating the failed call, avoids it.
 
 ## Rules that must always hold
 1. The time I'm given is one that the chip really held during my call, even at midnight on New Year's

@@ -218,7 +218,7 @@ The proofs don't say that a call on a working bus succeeds. That's only tested.
   chip's time is only turned down if it's half set, or if the minute changed during the read.
 - Seconds and digits convert back and forth exactly, and no other digits are accepted.
 - A correction's error is the clock's at the first byte that it reads, whether or not the minute
-  changes, as long as the chip counts no more than 60 seconds before its last attempt to read.
+  changes, as long as any later attempt to read begins within 60 seconds by the chip's clock.
 - A setting or a correction that succeeds has held the clock for at most 6 transfers and 29 bytes.
 - If the crystal is steady and each measurement is out by at most two seconds, the estimate is within
   6 ppm.
@@ -237,6 +237,8 @@ no real hardware to try.
   time of day has just come.
 - That the product is woken just once a day, apart from at an alarm's occurrences.
 - That a chip which an earlier version wrote keeps its alarm, its drift and its measurement.
+- That a pause of up to 57 seconds between a correction's two reads neither counts as drift nor leaves
+  the clock slow.
 - That a correction or a setting loses no ticks on a bus within the limit on speed, and how late it
   leaves the clock.
 - That a chip which is set by hand goes on to learn exactly what its twin does without the settings, and
