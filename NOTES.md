@@ -1,18 +1,12 @@
 # Notes
 
-## Open questions
-- **Is it enough that an earlier driver's one-off alarm is only safe once it's saved in full?** If that
-  driver replaces a repeating alarm, and its save is cut short before the last byte, the chip can look
-  just as if the repeating alarm had moved on to that time. For now it's taken to repeat, since one in
-  the field must go on. Canceling first, or repeating the failed call, avoids it.
-
 ## Rules that must always hold
 1. The time I'm given is one that the chip really held during my call, even at midnight on New Year's
    Eve, and never one that was only half set.
 2. My alarm never fires early, by the chip's clock.
 3. My one-off alarm fires once, however far off it is, and whatever restarts or bus failures come
    first. It may be lost to a power cut just as it fires, or to a failed poll and then a restart. It
-   never fires twice, whichever version of the driver set it.
+   never fires twice, even if an earlier version of the driver saved it in full.
 4. If my product sleeps until the chip wakes it, it isn't left asleep past its alarm, or past any
    occurrence of a repeating one.
 5. Time spent with a stopped oscillator is never used to estimate drift.
@@ -91,6 +85,7 @@
   alarm goes on. A restart before the next good poll may leave that call's result instead.
 - An earlier version of the driver can misread a chip that has had a repeating alarm, so after going
   back to one, set or cancel the alarm, and repeat that call until it succeeds. A one-off alarm that it
-  sets stays one after an upgrade. It also learns the drift afresh if the measurement in progress has
-  the clock moved by more than about two minutes in all.
+  sets is only sure to stay one after an upgrade once its save has got through in full. It also learns
+  the drift afresh if the measurement in progress has the clock moved by more than about two minutes
+  in all.
 - A chip has one `Driver` at a time. Only that one remembers a firing that a failed poll took away.
