@@ -1,4 +1,4 @@
-import ../tests/helpers { at, day, plain_occurrence }
+import ../tests/helpers/chips { at, day, plain_occurrence }
 import ./calendar { first_time, last_time }
 
 // Fires the schedule at `now`, and checks that against the plain version. `done` occurrences have

@@ -4,40 +4,39 @@
 import random
 import ../driver/calendar { first_time, to_digits }
 import ../simulator { Chip, Mishap }
-import ../tests/helpers { chip_at, day }
+import ../tests/helpers/chips { chip_at, day }
+import ../tests/helpers/registers
 
 // The simulator doesn't keep `rings_at`, so that's passed in.
 fn state_of(chip: Chip, rings_at: Int) -> State {
-  time = from_digits(registers<6>(chip, 0))
+  time = from_digits(bytes_at<6>(chip, registers.time))
   State {
     time: time else first_time,
     has_real_date: time is not none,
-    is_held: chip.peek(8) == 1,
-    is_stopped: chip.peek(7) % 2 == 1,
-    trim: chip.peek(9),
-    wake: chip.peek(10),
-    alarm_time: registers<3>(chip, 11),
-    alarm_state: chip.peek(14),
-    memory: registers<48>(chip, 16),
+    is_held: chip.peek(registers.hold) == 1,
+    is_stopped: chip.peek(registers.status) % 2 == 1,
+    trim: chip.peek(registers.trim),
+    wake: chip.peek(registers.wake),
+    alarm_time: bytes_at<3>(chip, registers.alarm_time),
+    alarm_state: chip.peek(registers.alarm_state),
+    memory: bytes_at<48>(chip, registers.memory),
     rings_at,
   }
 }
 
-fn registers<size>(chip: Chip, first: Int) -> [u8; size] {
+fn bytes_at<size>(chip: Chip, first: Int) -> [u8; size] {
   var bytes = [u8(0); size]
   for i in 0..size { bytes[i] = chip.peek(u8(first + i)) }
   bytes
 }
 
 fn next_ring(chip: Chip, time: Time) -> Int {
-  time_of_day = number_at(chip, 11) + number_at(chip, 12) * 60 + number_at(chip, 13) * 3600
+  [second, minute, hour] = bytes_at<3>(chip, registers.alarm_time)
+  time_of_day = number_in(second) + number_in(minute) * 60 + number_in(hour) * 3600
   time + 1 + (time_of_day - time - 1).floor_mod(day)
 }
 
-fn number_at(chip: Chip, address: u8) -> Int {
-  digits = Int(chip.peek(address))
-  digits / 16 * 10 + digits % 16
-}
+fn number_in(digits: u8) -> Int { Int(digits) / 16 * 10 + digits % 16 }
 
 // A transfer is too short for two ticks, so this looks for the byte that one came before.
 fn instants_of(bytes: [u8], end: Time) -> [Time; 7] {
@@ -56,6 +55,19 @@ fn pick<T: Copy + Owned>(edit rng: random.Rng, choices: [T]) -> T {
   choices[rng.below(choices.size)]
 }
 
+// Returns the first register and the size of a read.
+fn pick_read(edit rng: random.Rng) -> (u8, Int) {
+  pick(edit rng, [
+    (registers.time, 6),
+    (registers.time, 8),
+    (registers.time, 8),
+    (registers.status, 1),
+    (registers.wake, 5),
+    (registers.memory, 10),
+    (registers.memory + 20, 28),  // This ends at the last register.
+  ])
+}
+
 // Returns a write that the datasheet allows just now.
 fn pick_write(edit rng: random.Rng, state: State) -> (u8, List<u8>) {
   nearby = (state.time + pick(edit rng, [-day, -1, 0, 1, 2, 59, 3600, 40 * day])).clamp(
@@ -64,14 +76,14 @@ fn pick_write(edit rng: random.Rng, state: State) -> (u8, List<u8>) {
   digits = to_digits(nearby)
   bit = u8(rng.below(2))
   match rng.below(8) {
-    0 if state.is_held => (0, copy digits[..])
-    0 | 1 => (7, [u8(rng.below(4))])
-    2 => (8, [1])
-    3 | 4 if state.is_held and state.has_real_date => (8, [0])
-    3 => (9, [u8(rng.below(256))])
-    4 => (10, [bit])
-    5 | 6 => (10, [bit, digits[0], digits[1], digits[2], u8(min(rng.below(4), 1))])
-    else => (u8(16 + rng.below(35)), List.filled_by(14, _ => u8(rng.below(256))))
+    0 if state.is_held => (registers.time, copy digits[..])
+    0 | 1 => (registers.status, [u8(rng.below(4))])
+    2 => (registers.hold, [1])
+    3 | 4 if state.is_held and state.has_real_date => (registers.hold, [0])
+    3 => (registers.trim, [u8(rng.below(256))])
+    4 => (registers.wake, [bit])
+    5 | 6 => (registers.wake, [bit, digits[0], digits[1], digits[2], u8(min(rng.below(4), 1))])
+    else => (u8(registers.memory + rng.below(35)), List.filled_by(14, _ => u8(rng.below(256))))
   }
 }
 
@@ -90,8 +102,7 @@ test "the assumptions allow all that the simulator does" (seed: u64) {
     mishap = pick(edit rng, [Mishap.delay(0s), :delay(0s), :delay(2s), :stop(1s), :cut(cut)])
     chip.plan(mishap)
     if rng.below(3) == 0 {
-      (first, size) =
-        pick(edit rng, [(u8(0), 6), (0, 8), (0, 8), (7, 1), (10, 5), (16, 10), (36, 28)])
+      (first, size) = pick_read(edit rng)
       var bytes = List.filled(size, u8(0))
       outcome = with Bus = edit chip { Bus.read(first, edit bytes) }
       state = state_of(chip, before.rings_at)
@@ -103,11 +114,11 @@ test "the assumptions allow all that the simulator does" (seed: u64) {
       _ = with Bus = edit chip { Bus.write(first, bytes) }
       stored = if mishap is :cut(size) { min(size, bytes.size) } else { bytes.size }
       state = state_of(chip, before.rings_at)
-      if stored > 0 and first == 8 and bytes == [0] {
+      if stored > 0 and first == registers.hold and bytes == [0] {
         state.rings_at = next_ring(chip, before.time)
       }
 
-      if stored > 0 and first == 10 and bytes.size == 5 {
+      if stored > 0 and first == registers.wake and bytes.size == 5 {
         state.rings_at = next_ring(chip, state.time)
       }
 

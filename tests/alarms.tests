@@ -1,9 +1,10 @@
 import ../bus { Bus }
 import ../rtc { Driver, Time }
 import ../simulator { Chip }
-import ./helpers { chip_at, day }
+import ./helpers/chips { chip_at, day }
+import ./helpers/registers
 
-const start: Time = 1_830_297_000  // 2027-12-31 23:50:00
+const new_years_eve: Time = 1_830_297_000  // 2027-12-31 23:50:00
 
 data Firing { alarm: Time, time: Time }
 type History = never_set | pending | canceled | fired
@@ -24,14 +25,14 @@ fn sleep_through_alarms(edit chip: Chip) -> List<Firing> {
 }
 
 test "an alarm fires once, on its second, however far off it is" {
-  alarm = start + each(0, 1, 600, day - 1, day, day + 1, 60 * day + 600, 1500 * day + 7)
-  var chip = chip_at(start)
+  alarm = new_years_eve + each(0, 1, 600, day - 1, day, day + 1, 60 * day + 600, 1500 * day + 7)
+  var chip = chip_at(new_years_eve)
   with Bus = edit chip { Driver().set_alarm(alarm) }
   expect sleep_through_alarms(edit chip) == [Firing { alarm, time: alarm }]
 }
 
-test "a distant alarm wakes the product once a day" with Bus = chip_at(start) {
-  alarm = start + 3 * day + 5
+test "a distant alarm wakes the product once a day" with Bus = chip_at(new_years_eve) {
+  alarm = new_years_eve + 3 * day + 5
   Driver().set_alarm(alarm)
   for days in 0..=3 {
     expect not Bus.is_wake_line_on() and Bus.sleep_until_woken()
@@ -42,24 +43,25 @@ test "a distant alarm wakes the product once a day" with Bus = chip_at(start) {
   expect Driver().poll_alarm() == :idle and not Bus.sleep_until_woken()
 }
 
-test "a poll with nothing to do writes nothing" with Bus = chip_at(start) {
+test "a poll with nothing to do writes nothing" with Bus = chip_at(new_years_eve) {
   var driver = Driver()
-  if each(true, false) { driver.set_alarm(start + 10) }
+  if each(true, false) { driver.set_alarm(new_years_eve + 10) }
   writes = Bus.write.calls.size
   _ = driver.poll_alarm()
   expect Bus.write.calls.size == writes
 }
 
 test "an alarm that comes due while it's being set isn't missed" {
-  var chip = chip_at(start)
+  var chip = chip_at(new_years_eve)
   chip.pass(1s - chip.byte_time * each(1..=35))
-  with Bus = edit chip { Driver().set_alarm(start + 1) }
-  expect sleep_through_alarms(edit chip) == [Firing { alarm: start + 1, time: start + 1 }]
+  with Bus = edit chip { Driver().set_alarm(new_years_eve + 1) }
+  expect sleep_through_alarms(edit chip)
+    == [Firing { alarm: new_years_eve + 1, time: new_years_eve + 1 }]
 }
 
-test "an alarm that's overdue fires once" with Bus = chip_at(start) {
+test "an alarm that's overdue fires once" with Bus = chip_at(new_years_eve) {
   var driver = Driver()
-  driver.set_alarm(start + each(-day, 2 * day))
+  driver.set_alarm(new_years_eve + each(-day, 2 * day))
   Bus.pass(24h * 30)
   expect Bus.is_wake_line_on() and driver.poll_alarm() is :fired(_)
   expect driver.poll_alarm() == :idle
@@ -80,19 +82,19 @@ test "an alarm reaches from one end of the calendar to the other" {
   expect sleep_through_alarms(edit chip) == [Firing { alarm: last, time: last }]
 }
 
-test "an alarm can be replaced or canceled" with Bus = chip_at(start) {
+test "an alarm can be replaced or canceled" with Bus = chip_at(new_years_eve) {
   var driver = Driver()
-  driver.set_alarm(start)
-  driver.set_alarm(start + 9)
-  expect driver.poll_alarm() == :waiting(start + 9) and not Bus.is_wake_line_on()
+  driver.set_alarm(new_years_eve)
+  driver.set_alarm(new_years_eve + 9)
+  expect driver.poll_alarm() == :waiting(new_years_eve + 9) and not Bus.is_wake_line_on()
   driver.cancel_alarm()
   expect not Bus.sleep_until_woken() and driver.poll_alarm() == :idle
 }
 
 test "an alarm follows the time when that's set or corrected" {
-  alarm = start + day
-  new_time = each(start - 3 * day, alarm - 1, alarm, alarm + 1, alarm + 9 * day)
-  var chip = chip_at(start), driver = Driver()
+  alarm = new_years_eve + day
+  new_time = each(new_years_eve - 3 * day, alarm - 1, alarm, alarm + 1, alarm + 9 * day)
+  var chip = chip_at(new_years_eve), driver = Driver()
   with Bus = edit chip {
     driver.set_alarm(alarm)
     if each(true, false) { driver.set_time(new_time) } else { _ = driver.correct(new_time) }
@@ -102,35 +104,36 @@ test "an alarm follows the time when that's set or corrected" {
 }
 
 test "changing the time only turns the wake line on if that makes an alarm due" {
-  new_time = start + each(-day, 0, day - 1, day, 9 * day)
+  new_time = new_years_eve + each(-day, 0, day - 1, day, 9 * day)
   history = each(History.all)
-  var chip = chip_at(start), driver = Driver()
+  var chip = chip_at(new_years_eve), driver = Driver()
   with Bus = edit chip {
     if history is not :never_set {
-      driver.set_alarm(if history is :fired { start } else { start + day })
+      driver.set_alarm(if history is :fired { new_years_eve } else { new_years_eve + day })
     }
 
     if history is :canceled { driver.cancel_alarm() }
-    if history is :fired { expect driver.poll_alarm() == :fired(start) }
+    if history is :fired { expect driver.poll_alarm() == :fired(new_years_eve) }
     if each(true, false) { driver.set_time(new_time) } else { _ = driver.correct(new_time) }
   }
 
-  expect chip.is_wake_line_on() == (history is :pending and new_time >= start + day)
+  expect chip.is_wake_line_on() == (history is :pending and new_time >= new_years_eve + day)
   expect chip.sleep_until_woken() == (history is :pending)
 }
 
-test "a time that's half set doesn't fire the alarm" with Bus = chip_at(start) {
+test "a time that's half set doesn't fire the alarm" with Bus = chip_at(new_years_eve) {
   var driver = Driver()
-  driver.set_alarm(start + 60)
+  driver.set_alarm(new_years_eve + 60)
   Bus.plan(:cut(3), skip: 7)  // This leaves the old date with a later time of day.
-  expect driver.set_time(start - 9 * day + 300) fails :bus_failed
+  expect driver.set_time(new_years_eve - 9 * day + 300) fails :bus_failed
   expect driver.poll_alarm() fails :not_set
 }
 
-test "a correction that's cut short doesn't leave the product asleep" with Bus = chip_at(start) {
-  Driver().set_alarm(start + 600)
+test "a correction that's cut short doesn't leave the product asleep"
+    with Bus = chip_at(new_years_eve) {
+  Driver().set_alarm(new_years_eve + 600)
   Bus.plan(:cut(0), skip: 6)
-  expect Driver().correct(start + 1) fails :bus_failed
+  expect Driver().correct(new_years_eve + 1) fails :bus_failed
   expect Bus.sleep_until_woken()
 
   // The clock stands still, so the product is woken to set it.
@@ -138,8 +141,8 @@ test "a correction that's cut short doesn't leave the product asleep" with Bus =
 }
 
 test "a change of time that's cut short anywhere can be made again, and the alarm is on time" {
-  (alarm, new_time) = (start + 600, start + 60)
-  var chip = chip_at(start), driver = Driver()
+  (alarm, new_time) = (new_years_eve + 600, new_years_eve + 60)
+  var chip = chip_at(new_years_eve), driver = Driver()
   with Bus = edit chip { driver.set_alarm(alarm) }
   is_rough = each(true, false)
   chip.plan(:cut(each(0, 1, 3, 14)), skip: each(0..if is_rough { 10 } else { 11 }))
@@ -157,8 +160,11 @@ test "a change of time that's cut short anywhere can be made again, and the alar
 }
 
 test "a replacement that's cut short leaves one of the two alarms, on time" {
-  (first, second) = each((start + 2 * day, start + 500), (start + 500, start + 2 * day))
-  var chip = chip_at(start)
+  (first, second) = each(
+    (new_years_eve + 2 * day, new_years_eve + 500),
+    (new_years_eve + 500, new_years_eve + 2 * day),
+  )
+  var chip = chip_at(new_years_eve)
   with Bus = edit chip { Driver().set_alarm(first) }
   chip.plan(:cut(each(0..=5)), skip: each(0..6))
   with Bus = edit chip { expect Driver().set_alarm(second) fails :bus_failed }
@@ -167,9 +173,9 @@ test "a replacement that's cut short leaves one of the two alarms, on time" {
   expect [first, second].any(alarm => firings == [Firing { alarm, time: alarm }])
 }
 
-test "a bus failure neither loses nor repeats an alarm" with Bus = chip_at(start) {
+test "a bus failure neither loses nor repeats an alarm" with Bus = chip_at(new_years_eve) {
   var driver = Driver(), fired = 0
-  driver.set_alarm(start + day + 5)
+  driver.set_alarm(new_years_eve + day + 5)
   Bus.plan(:cut(each(0..=5)), skip: each(0..11))
   while Bus.sleep_until_woken() {
     if (driver.poll_alarm() catch :bus_failed { :idle }) is :fired(_) { fired += 1 }
@@ -179,32 +185,34 @@ test "a bus failure neither loses nor repeats an alarm" with Bus = chip_at(start
   expect driver.poll_alarm() == :idle
 }
 
-test "an erased alarm waits again if the time is set back" with Bus = chip_at(start) {
+test "an erased alarm waits again if the time is set back" with Bus = chip_at(new_years_eve) {
   var driver = Driver()
-  driver.set_alarm(start)
+  driver.set_alarm(new_years_eve)
   Bus.plan(:cut(5), skip: 3)
   expect driver.poll_alarm() fails :bus_failed
-  driver.set_time(start - 60)
-  expect driver.poll_alarm() == :waiting(start) and Driver().poll_alarm() == :waiting(start)
+  driver.set_time(new_years_eve - 60)
+  expect driver.poll_alarm() == :waiting(new_years_eve)
+    and Driver().poll_alarm() == :waiting(new_years_eve)
 }
 
 test "replacing an erased alarm leaves it or the new one, however that's cut short"
-    with Bus = chip_at(start) {
+    with Bus = chip_at(new_years_eve) {
   var driver = Driver()
-  driver.set_alarm(start)
+  driver.set_alarm(new_years_eve)
   Bus.plan(:cut(5), skip: 3)
   expect driver.poll_alarm() fails :bus_failed
 
   (skip, stored) = (each(0..6), each(0, 4, 5))
   Bus.plan(:cut(stored), skip)
-  expect driver.set_alarm(start + 60) fails :bus_failed
+  expect driver.set_alarm(new_years_eve + 60) fails :bus_failed
   is_replaced = (skip, stored) >= (2, 5)  // The third transfer is the save.
-  expect driver.poll_alarm() == if is_replaced { :waiting(start + 60) } else { :fired(start) }
+  expect driver.poll_alarm()
+    == if is_replaced { :waiting(new_years_eve + 60) } else { :fired(new_years_eve) }
 }
 
 test "canceling that's cut short leaves no alarm, or one that's on time" {
-  alarm = start + day + 5
-  var chip = chip_at(start)
+  alarm = new_years_eve + day + 5
+  var chip = chip_at(new_years_eve)
   with Bus = edit chip { Driver().set_alarm(alarm) }
   (skip, stored) = (each(0..3), each(0..=5))
   chip.plan(:cut(stored), skip)
@@ -215,21 +223,22 @@ test "canceling that's cut short leaves no alarm, or one that's on time" {
     == if is_canceled { [] } else { [Firing { alarm, time: alarm }] }
 }
 
-test "an alarm that makes no sense is reported, and can be canceled" with Bus = chip_at(start) {
+test "an alarm that makes no sense is reported, and can be canceled"
+    with Bus = chip_at(new_years_eve) {
   var driver = Driver()
-  Bus.poke(16, [0xff; 10])
-  driver.set_time(start + 5)
+  Bus.poke(registers.alarm_first_half, [0xff; 10])
+  driver.set_time(new_years_eve + 5)
   expect driver.poll_alarm() fails :garbled
   driver.cancel_alarm()
   expect driver.poll_alarm() == :idle
 }
 
 test "a setting leaves the wake line on if the alarm's time of day has just come"
-    with Bus = chip_at(start) {
+    with Bus = chip_at(new_years_eve) {
   var driver = Driver()
-  driver.set_alarm(start + 10 * day)
+  driver.set_alarm(new_years_eve + 10 * day)
   Bus.pass(Bus.until_tick() - 5ms)
-  driver.set_time(start + day - 1)
+  driver.set_time(new_years_eve + day - 1)
   expect Bus.is_wake_line_on()
-  expect driver.poll_alarm() == :waiting(start + 10 * day) and not Bus.is_wake_line_on()
+  expect driver.poll_alarm() == :waiting(new_years_eve + 10 * day) and not Bus.is_wake_line_on()
 }

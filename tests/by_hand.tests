@@ -1,17 +1,12 @@
 // A measurement of drift carries on when the time is set by hand.
+
 import ../bus { Bus }
 import ../driver/calendar { first_time, last_time }
 import ../rtc { Correction, Driver, Time }
-import ../simulator { Chip }
-import ./corrections { correct_after, is_near, start, started_chip, true_time }
-import ./helpers { chip_at, day }
-
-// Sets the time this many seconds ahead of the true time, with a new driver.
-fn set_after(edit chip: Chip, wait: Duration, ahead: Int) {
-  chip.pass(wait)
-  time = true_time(chip) + ahead
-  with Bus = edit chip { Driver().set_time(time) }
+import ./helpers/chips {
+  chip_at, correct_after, damage_estimate, day, is_near, set_after, start, started_chip, trim_of,
 }
+import ./helpers/registers
 
 test "a monthly correction learns the drift through a setting, with or without a restart" {
   var chip = started_chip(37_400), driver = Driver()
@@ -84,17 +79,19 @@ test "a correction that agrees with a wrong setting is implausible" {
 test "a chip in the field carries on through a setting, with its trim and its alarm" {
   var chip = chip_at(start + 30 * day, 20_000), driver = Driver()
   chip.pass(856ms)
-  chip.poke(9, [0xec, 0, 0, 0x10, 0x08, 1])
-  chip.poke(16, [0, 0, 0, 0, 0, 0xd8, 0x27, 0x85, 0x6b, 3])
-  chip.poke(26, [0xdb, 0x4c, 0, 0, 0, 0x8d, 0x27, 0, 0, 0x5f, 0x71, 0x6b, 0, 1])
-  chip.poke(40, [0, 0, 0, 0, 0, 0, 0, 0, 0, 0xd2, 0x49, 0x6b, 0, 1])
-  chip.poke(54, [0x80, 0x51, 1, 0])
+  chip.poke(registers.trim, [0xec, 0, 0, 0x10, 0x08, 1])
+  chip.poke(registers.alarm_first_half, [0, 0, 0, 0, 0, 0xd8, 0x27, 0x85, 0x6b, 3])
+  chip.poke(registers.drift_first_half, [
+    0xdb, 0x4c, 0, 0, 0, 0x8d, 0x27, 0, 0, 0x5f, 0x71, 0x6b, 0, 1,
+  ])
+  chip.poke(registers.drift_second_half, [0, 0, 0, 0, 0, 0, 0, 0, 0, 0xd2, 0x49, 0x6b, 0, 1])
+  chip.poke(registers.interval_slot_1, [0x80, 0x51, 1, 0])
   first: Time = start + 45 * day + 600
   with Bus = edit chip {
     Bus.pass(24h * 15)
     expect driver.poll_alarm() == :waiting(first) and not Bus.is_wake_line_on()
     driver.set_time(start + 45 * day + 1800)
-    expect i8.wrap(Bus.peek(9)) == -20 and Bus.is_wake_line_on()
+    expect i8.wrap(Bus.peek(registers.trim)) == -20 and Bus.is_wake_line_on()
     expect driver.poll_alarm() == :fired_repeating(first, 0)
 
     Bus.pass(24h * 15)
@@ -110,8 +107,8 @@ test "a chip in the field carries on through a setting, with its trim and its al
 test "a chip in the field keeps what it has counted, whatever its marks are" (mark: u8) {
   var chip = chip_at(start + 2 * day, -50_000)
   chip.pass(373ms)
-  chip.poke(26, [0, 0, 0, 0, 0, 0, 0, 0, 0, 0xd2, 0x49, 0x6b, 0xf7, mark])
-  chip.poke(40, [0, 0, 0, 0, 0, 0, 0, 0, 0, 0xd2, 0x49, 0x6b, 0, mark])
+  chip.poke(registers.drift_first_half, [0, 0, 0, 0, 0, 0, 0, 0, 0, 0xd2, 0x49, 0x6b, 0xf7, mark])
+  chip.poke(registers.drift_second_half, [0, 0, 0, 0, 0, 0, 0, 0, 0, 0xd2, 0x49, 0x6b, 0, mark])
   with Bus = edit chip {
     Driver().set_time(start + 2 * day + 1000)
     Bus.pass(24h * 28)
@@ -189,7 +186,7 @@ test "a setting that's cut short anywhere, and made again, isn't taken for drift
 
 test "a setting works on a time that makes no sense, and ends the measurement" {
   var chip = started_chip(0)
-  chip.poke(4, [0x13])
+  chip.poke(registers.month, [0x13])
   set_after(edit chip, 0s, ahead: 0)
   expect correct_after(edit chip, 24h * 5)
     == Correction { error: 0, lesson: :started, drift_ppb: none }
@@ -206,9 +203,9 @@ test "a setting at either end of the calendar ends the measurement, and keeps th
 test "a setting leaves the trim alone, even if the estimate is damaged" {
   var chip = started_chip(50_000)
   _ = correct_after(edit chip, 24h * 30)
-  for top_of_ppb in [u8(29), 43] { chip.poke(top_of_ppb, [0x40]) }
+  damage_estimate(edit chip)
   set_after(edit chip, 24h, ahead: 20)
-  expect i8.wrap(chip.peek(9)) == -50
+  expect trim_of(chip) == -50
   expect correct_after(edit chip, 24h * 30).lesson == :started
   expect is_near(correct_after(edit chip, 24h * 30), 50_000, 800)
 }
@@ -218,9 +215,9 @@ test "a setting finishes the trim of a correction that was cut short" {
   chip.pass(24h * 30)
   chip.plan(:cut(0), skip: 6)
   with Bus = edit chip { expect Driver().correct(start + 30 * day) fails :bus_failed }
-  expect chip.peek(9) == 0
+  expect trim_of(chip) == 0
 
   transfers = chip.transfers
   set_after(edit chip, 0s, ahead: 20)
-  expect i8.wrap(chip.peek(9)) == -50 and chip.transfers - transfers == 9
+  expect trim_of(chip) == -50 and chip.transfers - transfers == 9
 }

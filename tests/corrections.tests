@@ -1,44 +1,12 @@
 import ../bus { Bus }
 import ../driver/calendar { first_time, last_time, to_digits }
 import ../rtc { Correction, Driver, Lesson, Reading, Time }
-import ../simulator { Chip, CrystalError }
-import ./helpers { chip_at, day }
-
-pub const start: Time = 1_800_000_000
-
-pub fn true_time(chip: Chip) -> Time { start + chip.elapsed.seconds() }
-
-// Each call has a new driver, so whatever is learned has to be kept in the chip.
-pub fn correct_after(edit chip: Chip, wait: Duration, ahead: Int = 0) -> Correction {
-  chip.pass(wait)
-  reference = true_time(chip) + ahead
-  with Bus = edit chip { Driver().correct(reference) }
+import ../simulator { Chip }
+import ./helpers/chips {
+  chip_at, chip_error, correct_after, damage_estimate, day, is_held, is_near, measuring_chip, start,
+  started_chip, trim_of, true_time,
 }
-
-fn chip_error(edit chip: Chip) -> Int {
-  reading = with Bus = edit chip { Driver().now() }
-  reading.time - true_time(chip)
-}
-
-pub fn is_near(correction: Correction, ppb: Int, within: Int) -> Bool {
-  correction.drift_ppb is some(estimate) and (estimate - ppb).abs() <= within
-}
-
-// Returns a new chip whose first measurement has just begun.
-pub fn started_chip(crystal_error: CrystalError) -> Chip {
-  var chip = Chip(crystal_error)
-  expect correct_after(edit chip, 0s).lesson == :lost_time
-  expect correct_after(edit chip, 0s).lesson == :started
-  chip
-}
-
-// Returns a chip that's part of the way through a measurement.
-fn measuring_chip(crystal_error: CrystalError) -> Chip {
-  var chip = chip_at(start, crystal_error)
-  expect correct_after(edit chip, 0s).lesson == :started
-  expect correct_after(edit chip, 48h).lesson == :measuring
-  chip
-}
+import ./helpers/registers
 
 test "a month's drift is learned and trimmed away" {
   ppb = each(-127_000, -35_400, 0, 800, 20_000, 128_000)
@@ -59,7 +27,7 @@ test "a crystal beyond the trim's reach gets all the trim there is" {
   (ppb, trim) = each((200_000, -128), (-200_000, 127))
   var chip = measuring_chip(ppb)
   for _ in 0..3 { expect is_near(correct_after(edit chip, 24h * 30), ppb, 800) }
-  expect i8.wrap(chip.peek(9)) == trim
+  expect trim_of(chip) == trim
 }
 
 // Each of these corrections rounds to a whole second, and many have a tick in the middle.
@@ -151,7 +119,7 @@ type BrokenChip { chip: Chip, digits: [u8; 6] }
 
 BrokenChip is Bus {
   fn read(edit self, first: u8, edit bytes: [u8]) -> Bus.read {
-    if @chip.peek(8) == 1 { @chip.poke(0, @digits) }
+    if is_held(@chip) { @chip.poke(registers.time, @digits) }
     with Bus = edit @chip { Bus.read(first, edit bytes) }
   }
 
@@ -182,7 +150,7 @@ test "a correction that finds the chip right still saves what it learns, and tri
   chip.crystal_error = 0
   expect correct_after(edit chip, 24h * 8)
     == Correction { error: 0, lesson: :learned, drift_ppb: 9259 }
-  expect i8.wrap(chip.peek(9)) == -9
+  expect trim_of(chip) == -9
   expect correct_after(edit chip, 1h)
     == Correction { error: 0, lesson: :measuring, drift_ppb: 9259 }
 }
@@ -191,7 +159,8 @@ test "a correction that finds the chip right still ends an implausible measureme
   // Other code has set the chip back, to before the measurement began.
   var chip = chip_at(start - day)
   earlier = measuring_chip(0)
-  chip.poke(16, List.filled_by(48, offset => earlier.peek(u8(16 + offset))))
+  memory = List.filled_by(registers.memory_size, i => earlier.peek(u8(registers.memory + i)))
+  chip.poke(registers.memory, memory)
   for lesson in [Lesson.implausible, :started, :measuring] {
     expect (with Bus = edit chip { Driver().correct(start - day) })
       == Correction { error: 0, lesson, drift_ppb: none }
@@ -229,7 +198,7 @@ test "a stop keeps what was learned before it" {
   learned = correct_after(edit chip, 24h * 20).drift_ppb
   chip.stop_for(24h * 400)
   expect correct_after(edit chip, 0s).drift_ppb == learned and learned is not none
-  expect i8.wrap(chip.peek(9)) == -30 and chip_error(edit chip).abs() <= 1
+  expect trim_of(chip) == -30 and chip_error(edit chip).abs() <= 1
 }
 
 test "setting the time keeps what was learned, even if it's cut short" {
@@ -243,7 +212,7 @@ test "setting the time keeps what was learned, even if it's cut short" {
     with Bus = edit chip { Driver().set_time(time) }
   }
 
-  expect i8.wrap(chip.peek(9)) == -30
+  expect trim_of(chip) == -30
   expect correct_after(edit chip, 0s).drift_ppb == learned and learned is not none
 }
 
@@ -298,15 +267,15 @@ test "the estimate and the trim outlast an implausible time and a restart" {
   var chip = started_chip(20_000)
   first = correct_after(edit chip, 24h * 30)
   expect first.lesson == :learned and is_near(first, 20_000, 1000)
-  trim = chip.peek(9)
+  trim = trim_of(chip)
 
   wrong = correct_after(edit chip, 24h, ahead: 120)
   expect wrong.lesson == :implausible and wrong.drift_ppb == first.drift_ppb
-  expect chip.peek(9) == trim
+  expect trim_of(chip) == trim
 
   next = correct_after(edit chip, 24h * 30)
   expect next.lesson == :started and next.drift_ppb == first.drift_ppb
-  expect chip.peek(9) == trim
+  expect trim_of(chip) == trim
 
   second = correct_after(edit chip, 24h * 30)
   expect second.lesson == :learned and is_near(second, 20_000, 1000)
@@ -392,7 +361,7 @@ test "an implausible time that passes the alarm fires it" {
 
 test "a record that makes no sense is learned again" {
   var chip = chip_at(start, 20_000)
-  chip.poke(26, [0xff; 28])
+  chip.poke(registers.drift_first_half, [0xff; 28])
   expect correct_after(edit chip, 0s) == Correction { error: 0, lesson: :started, drift_ppb: none }
   expect is_near(correct_after(edit chip, 24h * 30), 20_000, 800)
 }
@@ -400,7 +369,7 @@ test "a record that makes no sense is learned again" {
 test "a damaged estimate is learned again, and not from a measurement under its trim" {
   var chip = measuring_chip(50_000)
   expect is_near(correct_after(edit chip, 24h * 30), 50_000, 800)
-  for top_of_ppb in [u8(29), 43] { chip.poke(top_of_ppb, [0x40]) }  // There's one in each slot.
+  damage_estimate(edit chip)
 
   expect correct_after(edit chip, 24h * 180).drift_ppb is none
   expect is_near(correct_after(edit chip, 24h * 30), 50_000, 800)
@@ -506,9 +475,9 @@ test "a correction refuses a torn read that no working chip could give" {
 test "a damaged estimate's trim goes with it, even if the clock has stopped" {
   var chip = measuring_chip(50_000)
   _ = correct_after(edit chip, 24h * 30)
-  for top_of_ppb in [u8(29), 43] { chip.poke(top_of_ppb, [0x40]) }
+  damage_estimate(edit chip)
   chip.stop_for(1m)
-  expect correct_after(edit chip, 0s).drift_ppb is none and chip.peek(9) == 0
+  expect correct_after(edit chip, 0s).drift_ppb is none and trim_of(chip) == 0
 }
 
 // This is README.md's example.

@@ -1,13 +1,14 @@
 // Runs the driver through a product's life, with mishaps at any transfer, and checks each rule in
 // NOTES.md against a model that's written from those rules.
+
 import random
 import tasks
 import ../bus { Bus }
 import ../rtc { AlarmState, BadInterval, Correction, Driver, Interval, Time }
 import ../simulator { Chip, CrystalError }
-import ./helpers { at, chip_at, day, plain_occurrence }
+import ./helpers/chips { at, chip_at, day, is_held, plain_occurrence, trim_of }
 
-const start: Time = 1_830_297_590  // 2027-12-31 23:59:50
+const almost_2028: Time = 1_830_297_590  // 2027-12-31 23:59:50
 
 type Call =
   | now
@@ -89,14 +90,14 @@ type World {
 
 // The time in the chip's registers, by std's calendar. It's none while the chip is held.
 fn held_time(chip: Chip) -> Time? {
-  if chip.peek(8) == 1 { return none }
+  if is_held(chip) { return none }
   d = List.filled_by(6, register => chip.peek(u8(register)).hex(2))
   at("20{d[5]}-{d[4]}-{d[3]}T{d[2]}:{d[1]}:{d[0]}Z")
 }
 
 fn World.pick<T: Copy + Owned>(edit self, choices: [T]) -> T { choices[@rng.below(choices.size)] }
 
-fn World.true_time(self) -> Time { start + @chip.elapsed.seconds() }
+fn World.true_time(self) -> Time { almost_2028 + @chip.elapsed.seconds() }
 
 fn World.step(edit self) {
   match @pick(Event.all) {
@@ -164,7 +165,7 @@ fn World.make_call(edit self, call: Call) {
   before = held_time(@chip)
 
   // After a loss of power the chip has no yesterday, so its first day is avoided.
-  base = max(before else start, at("2000-01-02T00:00:00Z"))
+  base = max(before else almost_2028, at("2000-01-02T00:00:00Z"))
   nearby: Time = base + @pick([-day, 0, 1, 2, 60, day - 1, day, day + 1, 5 * day])
   match call {
     :now => {
@@ -183,9 +184,9 @@ fn World.make_call(edit self, call: Call) {
     :set_time => {
       // A small error could pass for drift, and an hour is as far as a measurement follows.
       time = @pick([nearby, base + @pick([-3600, -300, -20, 20, 300, 3600])])
-      trim = @chip.peek(9)
+      trim = trim_of(@chip)
       with Bus = edit @chip { @driver.set_time(time) }
-      expect @chip.peek(9) == trim or before is none
+      expect trim_of(@chip) == trim or before is none
     }
     :set_alarm => @set_alarm(Alarm { first: nearby, interval: none })
     :set_repeating_alarm => {
@@ -253,7 +254,7 @@ fn is_implausible(take chip: Chip, reference: Time) -> Bool {
 
 fn World.correct(edit self, reference: Time) {
   doubted = @doubted.take()
-  trim = @chip.peek(9)
+  trim = trim_of(@chip)
   correction = with Bus = edit @chip { @driver.correct(reference) }
   if correction.drift_ppb is some(ppb) and @are_references_right {
     expect (ppb - @chip.crystal_error).abs() <= 6000
@@ -265,7 +266,7 @@ fn World.correct(edit self, reference: Time) {
   }
 
   if correction.lesson is :implausible {
-    expect @chip.peek(9) == trim
+    expect trim_of(@chip) == trim
     @doubted = correction
   }
 }
@@ -313,7 +314,7 @@ fn World.check_rest(self) {
 }
 
 test "every rule holds through a product's life" (seed: u64, crystal_error: CrystalError) {
-  var world = World { chip: chip_at(start, crystal_error), rng: random.new(seed) }
+  var world = World { chip: chip_at(almost_2028, crystal_error), rng: random.new(seed) }
   for _ in 0..300 { world.step() }
 }
 
@@ -321,14 +322,14 @@ test "every rule holds through a product's life" (seed: u64, crystal_error: Crys
 // one's moves, and ends the other's measurement when they pass the limit.
 test "settings make no difference to what's learned" (seed: u64, crystal_error: CrystalError) {
   var rng = random.new(seed), moved = 0, is_measuring = false
-  var chip = chip_at(start, crystal_error), twin = chip_at(start, crystal_error)
+  var chip = chip_at(almost_2028, crystal_error), twin = chip_at(almost_2028, crystal_error)
   chip.byte_time = 0s  // This keeps the two in step.
   twin.byte_time = 0s
   for _ in 0..100 {
     wait = 1ms * rng.below(3 * day * 1000)
     chip.pass(wait)
     twin.pass(wait)
-    now: Time = start + chip.elapsed.seconds()
+    now: Time = almost_2028 + chip.elapsed.seconds()
     if rng.below(3) == 0 {
       reference = now + if rng.below(8) == 0 { rng.below(100) - 50 } else { 0 }
       error = shown_time(chip) - reference
@@ -350,11 +351,13 @@ test "settings make no difference to what's learned" (seed: u64, crystal_error: 
       moved += step
       if is_measuring and moved.abs() > 3600 {
         is_measuring = false
-        with Bus = edit twin { expect Driver().correct(start - day).lesson == :implausible }
+        with Bus = edit twin {
+          expect Driver().correct(almost_2028 - day).lesson == :implausible
+        }
       }
     }
 
-    expect chip.peek(9) == twin.peek(9)
+    expect trim_of(chip) == trim_of(twin)
   }
 }
 
@@ -374,16 +377,16 @@ SharedChip is Bus {
 
 // A call never waits, so tasks can't get between its transfers.
 test "of several tasks that poll together, just one fires the alarm"
-    with Bus = SharedChip { chip: chip_at(start) } {
+    with Bus = SharedChip { chip: chip_at(almost_2028) } {
   repeats = each(false, true)
   if repeats {
-    Driver().set_repeating_alarm(start, :seconds(900))
+    Driver().set_repeating_alarm(almost_2028, :seconds(900))
   } else {
-    Driver().set_alarm(start)
+    Driver().set_alarm(almost_2028)
   }
 
-  fired: AlarmState = if repeats { :fired_repeating(start, 0) } else { :fired(start) }
-  later: AlarmState = if repeats { :waiting(start + 900) } else { :idle }
+  fired: AlarmState = if repeats { :fired_repeating(almost_2028, 0) } else { :fired(almost_2028) }
+  later: AlarmState = if repeats { :waiting(almost_2028 + 900) } else { :idle }
   simulate(only: [], () => {
     states = tasks.map([1, 2, 3], _ => {
       _ = tasks.sleep(1s)

@@ -1,7 +1,8 @@
 import ../bus { Bus }
 import ../rtc { Driver, Reading }
 import ../simulator { Chip }
-import ./helpers { at, chip_at }
+import ./helpers/chips { at, chip_at }
+import ./helpers/registers
 
 test "a read takes one transfer" with Bus = chip_at(at("2027-01-06T12:34:56Z")) {
   expect Driver().now() == Reading { time: 1_799_238_896, battery_failed: false, lost_time: false }
@@ -9,7 +10,7 @@ test "a read takes one transfer" with Bus = chip_at(at("2027-01-06T12:34:56Z")) 
 }
 
 test "a tick before any byte never tears the time" {
-  start = at(
+  shown = at(
     each(
       "2027-12-31T23:59:59Z",
       "2029-12-31T23:59:59Z",
@@ -24,24 +25,24 @@ test "a tick before any byte never tears the time" {
   )
 
   tick_before_byte = each(0..9)
-  var chip = chip_at(start)
+  var chip = chip_at(shown)
   chip.pass(1s - chip.byte_time * (tick_before_byte + 1))
   reading = with Bus = edit chip { Driver().now() }
 
-  is_torn = start % 60 == 59 and 1 <= tick_before_byte <= 6
-  expect reading.time == if tick_before_byte == 0 or is_torn { start + 1 } else { start }
+  is_torn = shown % 60 == 59 and 1 <= tick_before_byte <= 6
+  expect reading.time == if tick_before_byte == 0 or is_torn { shown + 1 } else { shown }
   expect chip.transfers == if is_torn { 2 } else { 1 }
 }
 
 test "retries that are held up to the next change of minute don't go on forever" {
-  start = at("2027-12-31T23:59:59Z")
+  shown = at("2027-12-31T23:59:59Z")
   delays = each(1, 2)
-  var chip = chip_at(start)
+  var chip = chip_at(shown)
   chip.pass(1s - chip.byte_time * 4)
   for skip in 1..=delays { chip.plan(:delay(1m - chip.byte_time * 8), skip) }
 
   with Bus = edit chip {
-    if delays == 1 { expect Driver().now().time == start + 61 }
+    if delays == 1 { expect Driver().now().time == shown + 61 }
     if delays == 2 { expect Driver().now() fails :unsteady }
   }
 }
@@ -74,6 +75,6 @@ test "a failed transfer is reported" with Bus = Chip() {
 }
 
 test "a bus that's stuck high or low isn't taken for a time" with Bus = Chip() {
-  Bus.poke(0, [each(u8(0), 0xff); 8])
+  Bus.poke(registers.time, [each(u8(0), 0xff); 8])
   expect Driver().now() fails :garbled
 }

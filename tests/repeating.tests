@@ -1,17 +1,18 @@
 import ../bus { Bus }
 import ../driver/calendar { first_time, last_time }
-import ../rtc { AlarmState, BadInterval, Driver, Interval, Time }
+import ../rtc { BadInterval, Driver, Interval, Time }
 import ../simulator { Chip }
-import ./helpers { at, chip_at, day, plain_occurrence }
+import ./helpers/chips { at, chip_at, day, plain_occurrence }
+import ./helpers/registers
 
-const start: Time = 1_803_859_200  // 2027-03-01 00:00:00
+const march_first: Time = 1_803_859_200  // 2027-03-01 00:00:00
 
 // Reads a time on the first day, such as "00:15".
 fn today(text: Str) -> Time { at("2027-03-01T{text}:00Z") }
 
 // Returns a chip whose alarm is for 00:15 and every 900 seconds.
 fn logger_chip() -> Chip {
-  var chip = chip_at(start)
+  var chip = chip_at(march_first)
   with Bus = edit chip { Driver().set_repeating_alarm(today("00:15"), :seconds(900)) }
   chip
 }
@@ -62,21 +63,21 @@ test "a month that's too short uses its last day, and later ones go back" {
     (12, "06", ["2028-02-29", "2029-02-28", "2030-02-28", "2031-02-28", "2032-02-29"]),
   )
   expected = dates.map(date => at("{date}T{time}:00:00Z"))
-  var chip = chip_at(start), driver = Driver()
+  var chip = chip_at(march_first), driver = Driver()
   with Bus = edit chip { driver.set_repeating_alarm(expected[0], :months(months)) }
   expect next_firings(edit chip, edit driver, 5, restarts: each(false, true)) == expected
 }
 
 test "the product is woken at each occurrence, and otherwise once a day at most"
-    with Bus = chip_at(start) {
+    with Bus = chip_at(march_first) {
   seconds = each(1, 900, day - 1, day, day + 1, 3 * day / 2, 7 * day, 366 * day)
-  Driver().set_repeating_alarm(start + 5, :seconds(seconds))
+  Driver().set_repeating_alarm(march_first + 5, :seconds(seconds))
   var fired = 0, last_idle_wake = -24h
   while fired < 5 {
     expect not Bus.is_wake_line_on() and Bus.sleep_until_woken()
     woken = Bus.elapsed
-    next: Time = start + 5 + fired * seconds
-    if woken == 1s * (next - start) {
+    next: Time = march_first + 5 + fired * seconds
+    if woken == 1s * (next - march_first) {
       expect Driver().poll_alarm() == :fired_repeating(next, 0)
       fired += 1
     } else {
@@ -87,17 +88,17 @@ test "the product is woken at each occurrence, and otherwise once a day at most"
 }
 
 test "an occurrence that comes due during the poll before it isn't slept through" {
-  var chip = chip_at(start), driver = Driver()
-  with Bus = edit chip { driver.set_repeating_alarm(start, :seconds(1)) }
+  var chip = chip_at(march_first), driver = Driver()
+  with Bus = edit chip { driver.set_repeating_alarm(march_first, :seconds(1)) }
   chip.pass(chip.until_tick() - chip.byte_time * each(21..=60))
   with Bus = edit chip {
-    expect driver.poll_alarm() == :fired_repeating(start, 0)
-    expect Bus.sleep_until_woken() and driver.poll_alarm() == :fired_repeating(start + 1, 0)
+    expect driver.poll_alarm() == :fired_repeating(march_first, 0)
+    expect Bus.sleep_until_woken() and driver.poll_alarm() == :fired_repeating(march_first + 1, 0)
   }
 }
 
 test "occurrences don't come again if the time is set back, and are due if it's set past them"
-    with Bus = chip_at(start) {
+    with Bus = chip_at(march_first) {
   var driver = Driver()
   is_rough = each(true, false)
   driver.set_repeating_alarm(today("06:00"), :seconds(86_400))
@@ -115,10 +116,10 @@ test "occurrences don't come again if the time is set back, and are due if it's 
 
 test "a wrong time far ahead silences the alarm until it's set again" with Bus = logger_chip() {
   var driver = Driver()
-  driver.set_time(start + 1000 * day)
-  expect driver.poll_alarm() == :fired_repeating(start + 1000 * day, 95_999)
-  driver.set_time(start)
-  expect driver.poll_alarm() == :waiting(start + 1000 * day + 900)
+  driver.set_time(march_first + 1000 * day)
+  expect driver.poll_alarm() == :fired_repeating(march_first + 1000 * day, 95_999)
+  driver.set_time(march_first)
+  expect driver.poll_alarm() == :waiting(march_first + 1000 * day + 900)
 
   driver.set_repeating_alarm(today("00:15"), :seconds(900))
   expect driver.poll_alarm() == :waiting(today("00:15"))
@@ -160,7 +161,7 @@ test "an interval that's out of range changes nothing" with Bus = logger_chip() 
     :months(13),
     :months(Int.min_value()),
   )
-  expect driver.set_repeating_alarm(start, interval) fails BadInterval { .. }
+  expect driver.set_repeating_alarm(march_first, interval) fails BadInterval { .. }
   expect Bus.transfers == transfers and driver.poll_alarm() == :waiting(today("00:15"))
 }
 
@@ -180,7 +181,7 @@ test "either kind of alarm replaces the other, and starts afresh" with Bus = log
   expect driver.poll_alarm() == :fired(today("00:15")) and driver.poll_alarm() == :idle
 
   driver.set_alarm(today("00:20"))
-  driver.set_repeating_alarm(start, :seconds(900))
+  driver.set_repeating_alarm(march_first, :seconds(900))
   expect driver.poll_alarm() == :fired_repeating(today("00:15"), 1)
   expect driver.poll_alarm() == :waiting(today("00:30"))
 }
@@ -208,24 +209,24 @@ test "a half-set clock keeps the product awake, and then the schedule goes on"
 
 test "an interval that makes no sense is reported, and can be replaced" with Bus = logger_chip() {
   var driver = Driver()
-  Bus.poke(54, [each(0x7f, 0x80, 0xff); 8])
-  driver.set_time(start + 5)
+  Bus.poke(registers.interval_slot_1, [each(0x7f, 0x80, 0xff); 8])
+  driver.set_time(march_first + 5)
   expect driver.poll_alarm() fails :garbled
-  driver.set_repeating_alarm(start, :months(1))
-  expect driver.poll_alarm() == :fired_repeating(start, 0)
+  driver.set_repeating_alarm(march_first, :months(1))
+  expect driver.poll_alarm() == :fired_repeating(march_first, 0)
 }
 
 test "each call takes the transfers that README.md gives, on the slowest bus"
-    with Bus = chip_at(start) {
+    with Bus = chip_at(march_first) {
   var driver = Driver(), counts = List<Int>()
   Bus.byte_time = 1s / 28
   for step in 0..8 {
     transfers = Bus.transfers
     match step {
-      0 => driver.set_repeating_alarm(start + 10, each(Interval.seconds(2 * day), :months(1)))
+      0 => driver.set_repeating_alarm(march_first + 10, each(Interval.seconds(2 * day), :months(1)))
       1 | 2 | 3 => _ = driver.poll_alarm()
-      4 => driver.set_time(start + 60)
-      5 => _ = driver.correct(start + 120)
+      4 => driver.set_time(march_first + 60)
+      5 => _ = driver.correct(march_first + 120)
       6 => _ = driver.now()
       else => driver.cancel_alarm()
     }
@@ -297,7 +298,7 @@ test "a change of time after a failed poll doesn't leave the product asleep" {
 test "an unreported occurrence waits again if the time is set back, and is saved again" {
   var (chip, driver) = after_failed_poll(5)
   with Bus = edit chip {
-    driver.set_time(start)
+    driver.set_time(march_first)
     expect driver.poll_alarm() == :waiting(today("00:15"))
   }
 
@@ -308,7 +309,7 @@ test "an unreported occurrence waits again if the time is set back, and is saved
 test "a restart after a failed poll can leave one wake for the occurrence that it lost" {
   var (chip, driver) = after_failed_poll(5)
   with Bus = edit chip {
-    driver.set_time(start)
+    driver.set_time(march_first)
     driver = Driver()
     expect Bus.sleep_until_woken() and driver.now().time == today("00:15")
     expect driver.poll_alarm() == :waiting(today("00:30"))
@@ -384,10 +385,10 @@ test "a cancel or a replacement that fails after a failed poll doesn't drop just
   with Bus = edit chip {
     if cancels { expect driver.cancel_alarm() fails :bus_failed }
     if not cancels {
-      expect driver.set_repeating_alarm(start + 60, :months(1)) fails :bus_failed
+      expect driver.set_repeating_alarm(march_first + 60, :months(1)) fails :bus_failed
     }
 
-    if each(true, false) { driver.set_time(start) }
+    if each(true, false) { driver.set_time(march_first) }
   }
 
   expect next_firings(edit chip, edit driver, 2) == [today("00:15"), today("00:30")]
@@ -398,7 +399,7 @@ test "whichever schedule a restart leaves after two failures, the product is wok
   chip.plan(:cut(5), skip: 3)
   with Bus = edit chip {
     expect driver.set_repeating_alarm(today("00:05"), :seconds(60)) fails :bus_failed
-    driver.set_time(start)
+    driver.set_time(march_first)
   }
 
   driver = Driver()
@@ -408,11 +409,13 @@ test "whichever schedule a restart leaves after two failures, the product is wok
 // Returns a chip that's 20 ppm fast, as the version before repeating alarms left it. That learned
 // the drift from March 1 to 31, began the next measurement, and set an alarm for April 3.
 fn field_chip(alarm_record: [u8]) -> Chip {
-  var chip = chip_at(start + 30 * day, 20_000)
-  chip.poke(9, [0xec, 0, 0, 0, 0, 1])
-  chip.poke(16, alarm_record)
-  chip.poke(26, [0xdb, 0x4c, 0, 0, 0, 0x8d, 0x27, 0, 0, 0x42, 0xac, 0x6b, 0, 1])
-  chip.poke(40, [0, 0, 0, 0, 0, 0, 0, 0, 0, 0xb5, 0x84, 0x6b, 0, 1])
+  var chip = chip_at(march_first + 30 * day, 20_000)
+  chip.poke(registers.trim, [0xec, 0, 0, 0, 0, 1])
+  chip.poke(registers.alarm_first_half, alarm_record)
+  chip.poke(registers.drift_first_half, [
+    0xdb, 0x4c, 0, 0, 0, 0x8d, 0x27, 0, 0, 0x42, 0xac, 0x6b, 0, 1,
+  ])
+  chip.poke(registers.drift_second_half, [0, 0, 0, 0, 0, 0, 0, 0, 0, 0xb5, 0x84, 0x6b, 0, 1])
   chip
 }
 
@@ -425,22 +428,23 @@ test "a chip in the field keeps its alarm, its drift and its measurement" {
       [0x80, 0x36, 0xb0, 0x6b, 1, 0x80, 0x39, 0x07, 0x6c, 1],
     )
   )
-  expect next_firings(edit chip, edit driver, 2) == [start + 33 * day]
+  expect next_firings(edit chip, edit driver, 2) == [march_first + 33 * day]
   with Bus = edit chip {
     expect driver.poll_alarm() == :idle
-    driver.set_repeating_alarm(start + 34 * day, :seconds(day))
+    driver.set_repeating_alarm(march_first + 34 * day, :seconds(day))
   }
 
-  expect next_firings(edit chip, edit driver, 5) == List.filled_by(5, i => start + (34 + i) * day)
-  reference: Time = start + 30 * day + chip.elapsed.seconds()
+  expect next_firings(edit chip, edit driver, 5)
+    == List.filled_by(5, i => march_first + (34 + i) * day)
+  reference: Time = march_first + 30 * day + chip.elapsed.seconds()
   correction = with Bus = edit chip { driver.correct(reference) }
   expect correction.lesson == :learned
   expect correction.drift_ppb is some(ppb) and (ppb - 20_000).abs() <= 1000
-  expect next_firings(edit chip, edit driver, 2) == [start + 39 * day, start + 40 * day]
+  expect next_firings(edit chip, edit driver, 2) == [march_first + 39 * day, march_first + 40 * day]
 }
 
 // An earlier version kept the upper bits of a damaged mark through every later save.
 test "a chip in the field keeps its alarm, whatever its marks are" (mark: u8) {
   var chip = field_chip([0, 0, 0, 0, mark, 0x80, 0x36, 0xb0, 0x6b, mark ^ 1]), driver = Driver()
-  expect next_firings(edit chip, edit driver, 2) == [start + 33 * day]
+  expect next_firings(edit chip, edit driver, 2) == [march_first + 33 * day]
 }

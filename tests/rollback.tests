@@ -1,18 +1,20 @@
 // A product goes back to a driver that has no repeating alarms, and is then upgraded again.
+
 import ../bus { Bus }
 import ../driver/calendar { to_digits }
 import ../rtc { AlarmState, Driver, Time }
 import ../simulator { Chip }
-
-const start: Time = 1_800_000_000
+import ./helpers/chips { start }
+import ./helpers/registers
 
 // Saves the alarm's time, or 0 for none, as every driver before repeating alarms did.
 fn save_as_earlier(edit chip: Chip, seconds: Int) {
-  (first_mark, second_mark) = (chip.peek(20), chip.peek(25))
+  (first_mark, second_mark) =
+    (chip.peek(registers.alarm_first_mark), chip.peek(registers.alarm_second_mark))
   (address, mark) = if first_mark == second_mark {
-    (u8(21), first_mark ^ 1)
+    (registers.alarm_second_half, first_mark ^ 1)
   } else {
-    (u8(16), second_mark)
+    (registers.alarm_first_half, second_mark)
   }
 
   chip.poke(address, u32(seconds).le_bytes())
@@ -22,17 +24,18 @@ fn save_as_earlier(edit chip: Chip, seconds: Int) {
 fn set_as_earlier(edit chip: Chip, alarm: Time) {
   save_as_earlier(edit chip, alarm)
   digits = to_digits(alarm)
-  chip.poke(10, [0, digits[0], digits[1], digits[2], 1])
+  chip.poke(registers.wake, [0, digits[0], digits[1], digits[2], 1])
 }
 
 fn cancel_as_earlier(edit chip: Chip) {
   save_as_earlier(edit chip, 0)
-  chip.poke(10, [0; 5])
+  chip.poke(registers.wake, [0; 5])
 }
 
 // Returns the alarm that an earlier driver would find.
 fn read_as_earlier(chip: Chip) -> Time? {
-  address = if chip.peek(20) == chip.peek(25) { 16 } else { 21 }
+  is_first = chip.peek(registers.alarm_first_mark) == chip.peek(registers.alarm_second_mark)
+  address = if is_first { registers.alarm_first_half } else { registers.alarm_second_half }
   Time.of(List.filled_by(4, i => chip.peek(u8(address + i))).load_le32(0))
 }
 
@@ -91,10 +94,10 @@ test "a repeating alarm in the field goes on" {
   digits = to_digits(next)
   var chip = Chip()
   with Bus = edit chip { Driver().set_time(next - 900) }
-  chip.poke(10, [0, digits[0], digits[1], digits[2], 1])
-  chip.poke(16, record)
-  chip.poke(54, [0x84, 3, 0, 0])
-  if fired > 0 { chip.poke(58, [0x84, 3, 0, 0]) }
+  chip.poke(registers.wake, [0, digits[0], digits[1], digits[2], 1])
+  chip.poke(registers.alarm_first_half, record)
+  chip.poke(registers.interval_slot_1, [0x84, 3, 0, 0])
+  if fired > 0 { chip.poke(registers.interval_slot_2, [0x84, 3, 0, 0]) }
   expect next_firings(edit chip, 5)
     == List.filled_by(5, i => AlarmState.fired_repeating(next + 900 * i, 0))
 }

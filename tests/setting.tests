@@ -1,7 +1,7 @@
 import ../bus { Bus }
 import ../rtc { Driver, Reading, Time }
 import ../simulator { Chip }
-import ./helpers { at, chip_at }
+import ./helpers/chips { at, chip_at }
 
 test "a time that's set reads back" (time: Time) with Bus = Chip() {
   var driver = Driver()

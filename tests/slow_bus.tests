@@ -1,9 +1,10 @@
 // The limit that README.md gives on the bus's speed.
+
 import ../bus { Bus }
 import ../rtc { Driver, Lesson, Reading }
 import ../simulator { Chip }
-import ./corrections { is_near, start, started_chip, true_time }
-import ./helpers { day }
+import ./helpers/chips { day, is_near, start, started_chip, true_time }
+import ./helpers/registers
 
 type Pace =
   | per_byte(Duration)
@@ -22,7 +23,7 @@ SlowBus is Bus {
   }
 
   fn write(edit self, first: u8, bytes: [u8]) -> Bus.write {
-    is_hold = first == 8 and bytes == [1]
+    is_hold = first == registers.hold and bytes == [1]
     @begin(bytes.size, is_hold)
     outcome = with Bus = edit @chip { Bus.write(first, bytes) }
     if is_hold and @pace is :uneven(overhead, time) { @chip.pass(overhead + time) }
@@ -47,7 +48,7 @@ fn fast_chip(clock: Condition, has_alarm: Bool) -> Chip {
   var chip = if clock is :new { Chip(200_000) } else { started_chip(200_000) }
   with Bus = edit chip {
     if has_alarm { Driver().set_alarm(start + day) }
-    if clock is :half_set | :half_set_and_stopped { _ = Bus.write(8, [1]) }
+    if clock is :half_set | :half_set_and_stopped { _ = Bus.write(registers.hold, [1]) }
     if clock is :stopped | :half_set_and_stopped { Bus.stop_for(1h) }
   }
 
