@@ -1,4 +1,5 @@
-import ../tests/helpers/chips { at, day, plain_occurrence }
+import ../tests/helpers/chips { at, day }
+import ../tests/helpers/firings { plain_occurrence }
 import ./calendar { first_time, last_time }
 
 // Fires the schedule at `now`, and checks that against the plain version. `done` occurrences have

@@ -2,33 +2,18 @@ import ../bus { Bus }
 import ../rtc { Driver, Time }
 import ../simulator { Chip }
 import ./helpers/chips { chip_at, day }
+import ./helpers/firings { Firing, next_firings, once_at }
 import ./helpers/registers
 
 const new_years_eve: Time = 1_830_297_000  // 2027-12-31 23:50:00
 
-data Firing { alarm: Time, time: Time }
 type History = never_set | pending | canceled | fired
-
-// Acts as a product that's off until the chip wakes it, and so starts afresh each time.
-fn sleep_through_alarms(edit chip: Chip) -> List<Firing> {
-  var firings = List<Firing>()
-  while chip.sleep_until_woken() {
-    with Bus = edit chip {
-      var driver = Driver()
-      if driver.poll_alarm() is :fired(alarm) {
-        firings.push(Firing { alarm, time: driver.now().time })
-      }
-    }
-  }
-
-  firings
-}
 
 test "an alarm fires once, on its second, however far off it is" {
   alarm = new_years_eve + each(0, 1, 600, day - 1, day, day + 1, 60 * day + 600, 1500 * day + 7)
   var chip = chip_at(new_years_eve)
   with Bus = edit chip { Driver().set_alarm(alarm) }
-  expect sleep_through_alarms(edit chip) == [Firing { alarm, time: alarm }]
+  expect next_firings(edit chip, 2) == once_at(alarm)
 }
 
 test "a distant alarm wakes the product once a day" with Bus = chip_at(new_years_eve) {
@@ -55,8 +40,7 @@ test "an alarm that comes due while it's being set isn't missed" {
   var chip = chip_at(new_years_eve)
   chip.pass(1s - chip.byte_time * each(1..=35))
   with Bus = edit chip { Driver().set_alarm(new_years_eve + 1) }
-  expect sleep_through_alarms(edit chip)
-    == [Firing { alarm: new_years_eve + 1, time: new_years_eve + 1 }]
+  expect next_firings(edit chip, 2) == once_at(new_years_eve + 1)
 }
 
 test "an alarm that's overdue fires once" with Bus = chip_at(new_years_eve) {
@@ -72,14 +56,14 @@ test "the last second of the calendar can have an alarm" {
   var chip = chip_at(last - 2 * day)
   with Bus = edit chip { Driver().set_alarm(last) }
   chip.pass(each(0s, 72h))
-  expect sleep_through_alarms(edit chip) == [Firing { alarm: last, time: last }]
+  expect next_firings(edit chip, 2) == once_at(last)
 }
 
 test "an alarm reaches from one end of the calendar to the other" {
   last: Time = 4_102_444_799
   var chip = Chip()
   with Bus = edit chip { Driver().set_alarm(last) }
-  expect sleep_through_alarms(edit chip) == [Firing { alarm: last, time: last }]
+  expect next_firings(edit chip, 2) == once_at(last)
 }
 
 test "an alarm can be replaced or canceled" with Bus = chip_at(new_years_eve) {
@@ -100,7 +84,7 @@ test "an alarm follows the time when that's set or corrected" {
     if each(true, false) { driver.set_time(new_time) } else { _ = driver.correct(new_time) }
   }
 
-  expect sleep_through_alarms(edit chip) == [Firing { alarm, time: max(alarm, new_time) }]
+  expect next_firings(edit chip, 2) == [Firing { state: :fired(alarm), time: max(alarm, new_time) }]
 }
 
 test "changing the time only turns the wake line on if that makes an alarm due" {
@@ -156,7 +140,7 @@ test "a change of time that's cut short anywhere can be made again, and the alar
 
   with Bus = edit chip { driver.set_time(new_time) }
   expect not chip.is_wake_line_on()
-  expect sleep_through_alarms(edit chip) == [Firing { alarm, time: alarm }]
+  expect next_firings(edit chip, 2) == once_at(alarm)
 }
 
 test "a replacement that's cut short leaves one of the two alarms, on time" {
@@ -169,8 +153,8 @@ test "a replacement that's cut short leaves one of the two alarms, on time" {
   chip.plan(:cut(each(0..=5)), skip: each(0..6))
   with Bus = edit chip { expect Driver().set_alarm(second) fails :bus_failed }
 
-  firings = sleep_through_alarms(edit chip)
-  expect [first, second].any(alarm => firings == [Firing { alarm, time: alarm }])
+  firings = next_firings(edit chip, 2)
+  expect [first, second].any(alarm => firings == once_at(alarm))
 }
 
 test "a bus failure neither loses nor repeats an alarm" with Bus = chip_at(new_years_eve) {
@@ -219,8 +203,7 @@ test "canceling that's cut short leaves no alarm, or one that's on time" {
   with Bus = edit chip { expect Driver().cancel_alarm() fails :bus_failed }
 
   is_canceled = (skip, stored) >= (1, 5)  // The second transfer is the save.
-  expect sleep_through_alarms(edit chip)
-    == if is_canceled { [] } else { [Firing { alarm, time: alarm }] }
+  expect next_firings(edit chip, 2) == if is_canceled { [] } else { once_at(alarm) }
 }
 
 test "an alarm that makes no sense is reported, and can be canceled"

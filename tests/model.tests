@@ -6,7 +6,8 @@ import tasks
 import ../bus { Bus }
 import ../rtc { AlarmState, BadInterval, Correction, Driver, Interval, Time }
 import ../simulator { Chip, CrystalError }
-import ./helpers/chips { at, chip_at, day, is_held, plain_occurrence, trim_of }
+import ./helpers/chips { at, chip_at, day, is_held, trim_of }
+import ./helpers/firings { plain_occurrence }
 
 const almost_2028: Time = 1_830_297_590  // 2027-12-31 23:59:50
 

@@ -2,7 +2,8 @@ import ../bus { Bus }
 import ../driver/calendar { first_time, last_time }
 import ../rtc { BadInterval, Driver, Interval, Time }
 import ../simulator { Chip }
-import ./helpers/chips { at, chip_at, day, plain_occurrence }
+import ./helpers/chips { at, chip_at, day }
+import ./helpers/firings { next_firings_by, once_at, plain_occurrence, repeats_at, repeats_every }
 import ./helpers/registers
 
 const march_first: Time = 1_803_859_200  // 2027-03-01 00:00:00
@@ -15,32 +16,6 @@ fn logger_chip() -> Chip {
   var chip = chip_at(march_first)
   with Bus = edit chip { Driver().set_repeating_alarm(today("00:15"), :seconds(900)) }
   chip
-}
-
-// Polls at each wake, and returns the next `count` firings, or fewer if the product sleeps for
-// good. Each has to come on its second, with none missed.
-fn next_firings(
-  edit chip: Chip,
-  edit driver: Driver,
-  count: Size,
-  restarts: Bool = false,
-) -> List<Time> {
-  var firings = List<Time>()
-  while firings.size < count and chip.sleep_until_woken() {
-    with Bus = edit chip {
-      state = driver.poll_alarm()
-      if state is :fired_repeating(_, missed) { expect missed == 0 }
-      if state is :fired(time) | :fired_repeating(time, _) {
-        expect driver.now().time == time
-        firings.push(time)
-      }
-    }
-
-    expect not chip.is_wake_line_on()
-    if restarts { driver = Driver() }
-  }
-
-  firings
 }
 
 test "a logger keeps to its schedule, and is told of a gap" with Bus = logger_chip() {
@@ -65,7 +40,8 @@ test "a month that's too short uses its last day, and later ones go back" {
   expected = dates.map(date => at("{date}T{time}:00:00Z"))
   var chip = chip_at(march_first), driver = Driver()
   with Bus = edit chip { driver.set_repeating_alarm(expected[0], :months(months)) }
-  expect next_firings(edit chip, edit driver, 5, restarts: each(false, true)) == expected
+  expect next_firings_by(edit chip, edit driver, 5, restarts: each(false, true))
+    == repeats_at(expected)
 }
 
 test "the product is woken at each occurrence, and otherwise once a day at most"
@@ -144,9 +120,10 @@ test "a monthly alarm runs from one end of the calendar to the other" {
   var chip = Chip(), driver = Driver()
   first = at("2000-01-31T23:59:58Z")
   with Bus = edit chip { driver.set_repeating_alarm(first, :months(1)) }
-  firings = next_firings(edit chip, edit driver, 1201, restarts: true)
-  expect firings.size == 1200
-  for index, time in firings { expect time == plain_occurrence(first, :months(1), index) }
+  firings = next_firings_by(edit chip, edit driver, 1201, restarts: true)
+  expected =
+    List.filled_by(1201, i => plain_occurrence(first, :months(1), i)).filter_map(time => time)
+  expect firings.size == 1200 and firings == repeats_at(expected)
 }
 
 test "an interval that's out of range changes nothing" with Bus = logger_chip() {
@@ -254,10 +231,10 @@ test "a poll that's cut short anywhere neither repeats a firing nor stops the sc
 
   is_lost = restarts and skip == 5 and stored >= 5
   if state is none and not is_lost {
-    expect next_firings(edit chip, edit driver, 1) == [today("00:15")]
+    expect next_firings_by(edit chip, edit driver, 1) == repeats_at([today("00:15")])
   }
 
-  expect next_firings(edit chip, edit driver, 2) == [today("00:30"), today("00:45")]
+  expect next_firings_by(edit chip, edit driver, 2) == repeats_at([today("00:30"), today("00:45")])
 }
 
 // Returns a logger whose poll for 00:15 has just failed, in a save that may have got through.
@@ -303,7 +280,7 @@ test "an unreported occurrence waits again if the time is set back, and is saved
   }
 
   driver = Driver()
-  expect next_firings(edit chip, edit driver, 2) == [today("00:15"), today("00:30")]
+  expect next_firings_by(edit chip, edit driver, 2) == repeats_at([today("00:15"), today("00:30")])
 }
 
 test "a restart after a failed poll can leave one wake for the occurrence that it lost" {
@@ -346,16 +323,16 @@ test "a replacement that's cut short anywhere leaves one whole schedule" {
     if not repeats { expect driver.set_alarm(today("00:20")) fails :bus_failed }
   }
 
-  expected: List<Str> = if (skip, stored) < (if repeats { 3 } else { 2 }, 5) {
-    ["00:15", "00:30", "00:45"]
+  expected = if (skip, stored) < (if repeats { 3 } else { 2 }, 5) {
+    repeats_at([today("00:15"), today("00:30"), today("00:45")])
   } else if repeats {
-    ["00:20", "01:20", "02:20"]
+    repeats_at([today("00:20"), today("01:20"), today("02:20")])
   } else {
-    ["00:20"]
+    once_at(today("00:20"))
   }
 
   driver = Driver()
-  expect next_firings(edit chip, edit driver, 3) == expected.map(today)
+  expect next_firings_by(edit chip, edit driver, 3) == expected
 }
 
 test "a one-off alarm stays one-off if a repeating one is cut short before its save" {
@@ -366,7 +343,7 @@ test "a one-off alarm stays one-off if a repeating one is cut short before its s
     expect driver.set_repeating_alarm(today("00:20"), :months(1)) fails :bus_failed
   }
 
-  expect next_firings(edit chip, edit driver, 2) == [today("00:10")]
+  expect next_firings_by(edit chip, edit driver, 2) == once_at(today("00:10"))
 }
 
 test "a cancel that's cut short anywhere leaves the schedule whole or gone" {
@@ -374,8 +351,8 @@ test "a cancel that's cut short anywhere leaves the schedule whole or gone" {
   (skip, stored) = (each(0..3), each(0..=10))
   chip.plan(:cut(stored), skip)
   with Bus = edit chip { expect Driver().cancel_alarm() fails :bus_failed }
-  expect next_firings(edit chip, edit driver, 2)
-    == if (skip, stored) >= (1, 5) { [] } else { [today("00:15"), today("00:30")] }
+  expect next_firings_by(edit chip, edit driver, 2)
+    == if (skip, stored) >= (1, 5) { [] } else { repeats_at([today("00:15"), today("00:30")]) }
 }
 
 test "a cancel or a replacement that fails after a failed poll doesn't drop just that firing" {
@@ -391,7 +368,7 @@ test "a cancel or a replacement that fails after a failed poll doesn't drop just
     if each(true, false) { driver.set_time(march_first) }
   }
 
-  expect next_firings(edit chip, edit driver, 2) == [today("00:15"), today("00:30")]
+  expect next_firings_by(edit chip, edit driver, 2) == repeats_at([today("00:15"), today("00:30")])
 }
 
 test "whichever schedule a restart leaves after two failures, the product is woken for it" {
@@ -403,7 +380,7 @@ test "whichever schedule a restart leaves after two failures, the product is wok
   }
 
   driver = Driver()
-  expect next_firings(edit chip, edit driver, 2) == [today("00:05"), today("00:06")]
+  expect next_firings_by(edit chip, edit driver, 2) == repeats_at([today("00:05"), today("00:06")])
 }
 
 // Returns a chip that's 20 ppm fast, as the version before repeating alarms left it. That learned
@@ -428,23 +405,22 @@ test "a chip in the field keeps its alarm, its drift and its measurement" {
       [0x80, 0x36, 0xb0, 0x6b, 1, 0x80, 0x39, 0x07, 0x6c, 1],
     )
   )
-  expect next_firings(edit chip, edit driver, 2) == [march_first + 33 * day]
+  expect next_firings_by(edit chip, edit driver, 2) == once_at(march_first + 33 * day)
   with Bus = edit chip {
     expect driver.poll_alarm() == :idle
     driver.set_repeating_alarm(march_first + 34 * day, :seconds(day))
   }
 
-  expect next_firings(edit chip, edit driver, 5)
-    == List.filled_by(5, i => march_first + (34 + i) * day)
+  expect next_firings_by(edit chip, edit driver, 5) == repeats_every(march_first + 34 * day, day, 5)
   reference: Time = march_first + 30 * day + chip.elapsed.seconds()
   correction = with Bus = edit chip { driver.correct(reference) }
   expect correction.lesson == :learned
   expect correction.drift_ppb is some(ppb) and (ppb - 20_000).abs() <= 1000
-  expect next_firings(edit chip, edit driver, 2) == [march_first + 39 * day, march_first + 40 * day]
+  expect next_firings_by(edit chip, edit driver, 2) == repeats_every(march_first + 39 * day, day, 2)
 }
 
 // An earlier version kept the upper bits of a damaged mark through every later save.
 test "a chip in the field keeps its alarm, whatever its marks are" (mark: u8) {
   var chip = field_chip([0, 0, 0, 0, mark, 0x80, 0x36, 0xb0, 0x6b, mark ^ 1]), driver = Driver()
-  expect next_firings(edit chip, edit driver, 2) == [march_first + 33 * day]
+  expect next_firings_by(edit chip, edit driver, 2) == once_at(march_first + 33 * day)
 }

@@ -2,9 +2,10 @@
 
 import ../bus { Bus }
 import ../driver/calendar { to_digits }
-import ../rtc { AlarmState, Driver, Time }
+import ../rtc { Driver, Time }
 import ../simulator { Chip }
 import ./helpers/chips { start }
+import ./helpers/firings { Firing, next_firings, once_at, repeats_every }
 import ./helpers/registers
 
 // Saves the alarm's time, or 0 for none, as every driver before repeating alarms did.
@@ -39,18 +40,6 @@ fn read_as_earlier(chip: Chip) -> Time? {
   Time.of(List.filled_by(4, i => chip.peek(u8(address + i))).load_le32(0))
 }
 
-// Polls at each wake, and returns the next `count` firings, or fewer if the product sleeps for
-// good.
-fn next_firings(edit chip: Chip, count: Size) -> List<AlarmState> {
-  var firings = List<AlarmState>()
-  while firings.size < count and chip.sleep_until_woken() {
-    state = with Bus = edit chip { Driver().poll_alarm() }
-    if state is not :idle | :waiting(_) { firings.push(state) }
-  }
-
-  firings
-}
-
 // Returns a chip on which the earlier driver has put a one-off alarm in place of a repeating one.
 // It makes a case of each way to get there.
 fn rolled_back_chip() -> Chip {
@@ -78,7 +67,7 @@ test "a one-off alarm that's set during a rollback fires once" with Bus = rolled
 test "a one-off alarm that has fired is still gone after a second rollback" {
   var chip = rolled_back_chip()
   set_as_earlier(edit chip, start + 3700)  // This is in the record's second slot.
-  expect next_firings(edit chip, 1) == [:fired(start + 3700)]
+  expect next_firings(edit chip, 1) == once_at(start + 3700)
   expect read_as_earlier(chip) is none
 }
 
@@ -98,8 +87,7 @@ test "a repeating alarm in the field goes on" {
   chip.poke(registers.alarm_first_half, record)
   chip.poke(registers.interval_slot_1, [0x84, 3, 0, 0])
   if fired > 0 { chip.poke(registers.interval_slot_2, [0x84, 3, 0, 0]) }
-  expect next_firings(edit chip, 5)
-    == List.filled_by(5, i => AlarmState.fired_repeating(next + 900 * i, 0))
+  expect next_firings(edit chip, 5) == repeats_every(next, 900, 5)
 }
 
 test "a repeating alarm that's set after a rollback repeats, or if it's cut may leave the one-off" {
@@ -115,16 +103,16 @@ test "a repeating alarm that's set after a rollback repeats, or if it's cut may 
 
   expect next_firings(edit chip, 3)
     == if (skip, stored) < (3, 5) {
-      [:fired(start + 3600)]
+      once_at(start + 3600)
     } else {
-      List.filled_by(3, i => AlarmState.fired_repeating(start + 600 * (i + 1), 0))
+      repeats_every(start + 600, 600, 3)
     }
 }
 
 type Turn = set_repeating | set_once | cancel | set_as_earlier | cancel_as_earlier | fire
 
 test "the alarm is the last one that was set, whichever versions take turns" (turns: List<Turn>) {
-  var chip = Chip(), expected = List<AlarmState>()
+  var chip = Chip(), expected = List<Firing>()
   with Bus = edit chip { Driver().set_time(start) }
   for index, turn in turns {
     // Each turn has its own time and interval, so nothing that's left over can pass for them.
@@ -142,9 +130,8 @@ test "the alarm is the last one that was set, whichever versions take turns" (tu
     }
 
     expected = match turn {
-      :set_repeating =>
-        List.filled_by(turns.size + 2, i => AlarmState.fired_repeating(alarm + seconds * i, 0))
-      :set_once | :set_as_earlier => [:fired(alarm)]
+      :set_repeating => repeats_every(alarm, seconds, turns.size + 2)
+      :set_once | :set_as_earlier => once_at(alarm)
       :cancel | :cancel_as_earlier => []
       :fire => copy expected[min(1, expected.size)..]
     }

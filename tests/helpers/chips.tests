@@ -2,7 +2,7 @@
 
 import time
 import ../../bus { Bus }
-import ../../rtc { Correction, Driver, Interval, Time }
+import ../../rtc { Correction, Driver, Time }
 import ../../simulator { Chip, CrystalError }
 import ./registers
 
@@ -83,20 +83,5 @@ pub fn is_held(chip: Chip) -> Bool { chip.peek(registers.hold) == 1 }
 pub fn damage_estimate(edit chip: Chip) {
   for half in [registers.drift_first_half, registers.drift_second_half] {
     chip.poke(half + 3, [0x40])
-  }
-}
-
-// The plain version of a repeating alarm, by std's calendar. Returns the time that's `index`
-// intervals after the first, unless that's past 2099.
-pub fn plain_occurrence(first: Time, interval: Interval, index: Int) -> Time? {
-  match interval {
-    :seconds(count) => Time.of(first + index * count)
-    :months(count) => {
-      moment = Moment.from_seconds(first)
-      date = time.date(moment)
-      month = try date.year_month().plus_months(index * count)
-      same_day = time.Date.of(month.year, month.month, date.day) else month.last_day()
-      Time.of(same_day.at(time.time_of_day(moment)).seconds())
-    }
   }
 }
