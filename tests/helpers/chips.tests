@@ -4,6 +4,7 @@ import time
 import ../../bus { Bus }
 import ../../rtc { Correction, Driver, Time }
 import ../../simulator { Chip, CrystalError }
+import ./calls
 import ./registers
 
 pub const day = 86_400
@@ -84,4 +85,11 @@ pub fn damage_estimate(edit chip: Chip) {
   for half in [registers.drift_first_half, registers.drift_second_half] {
     chip.poke(half + 3, [0x40])
   }
+}
+
+// Makes a setting that fails just after its hold has begun.
+pub fn leave_half_set(edit chip: Chip, has_alarm: Bool = false) {
+  chip.plan(:cut(0), skip: calls.set_time.with_alarm(has_alarm).position(:hold) + 1)
+  with Bus = edit chip { expect Driver().set_time(start) fails :bus_failed }
+  expect is_held(chip)
 }
