@@ -1,6 +1,7 @@
 import ../bus { Bus }
 import ../rtc { Driver, Time }
 import ../simulator { Chip }
+import ./helpers/calls
 import ./helpers/chips { chip_at, day }
 import ./helpers/firings { Firing, next_firings, once_at }
 import ./helpers/registers
@@ -108,7 +109,9 @@ test "changing the time only turns the wake line on if that makes an alarm due" 
 test "a time that's half set doesn't fire the alarm" with Bus = chip_at(new_years_eve) {
   var driver = Driver()
   driver.set_alarm(new_years_eve + 60)
-  Bus.plan(:cut(3), skip: 7)  // This leaves the old date with a later time of day.
+
+  // This leaves the old date with a later time of day.
+  Bus.plan(:cut(3), skip: calls.set_time.with_alarm().position(:write_time))
   expect driver.set_time(new_years_eve - 9 * day + 300) fails :bus_failed
   expect driver.poll_alarm() fails :not_set
 }
@@ -116,7 +119,7 @@ test "a time that's half set doesn't fire the alarm" with Bus = chip_at(new_year
 test "a correction that's cut short doesn't leave the product asleep"
     with Bus = chip_at(new_years_eve) {
   Driver().set_alarm(new_years_eve + 600)
-  Bus.plan(:cut(0), skip: 6)
+  Bus.plan(:cut(0), skip: calls.correct.with_alarm().position(:save_drift))
   expect Driver().correct(new_years_eve + 1) fails :bus_failed
   expect Bus.sleep_until_woken()
 
@@ -129,7 +132,8 @@ test "a change of time that's cut short anywhere can be made again, and the alar
   var chip = chip_at(new_years_eve), driver = Driver()
   with Bus = edit chip { driver.set_alarm(alarm) }
   is_rough = each(true, false)
-  chip.plan(:cut(each(0, 1, 3, 14)), skip: each(0..if is_rough { 10 } else { 11 }))
+  call = if is_rough { calls.set_time } else { calls.correct }
+  chip.plan(:cut(each(0, 1, 3, calls.drift_save_size)), skip: each(0..call.with_alarm().count()))
   with Bus = edit chip {
     if is_rough { expect driver.set_time(new_time) fails :bus_failed }
     if not is_rough { expect driver.correct(new_time) fails :bus_failed }
@@ -150,7 +154,7 @@ test "a replacement that's cut short leaves one of the two alarms, on time" {
   )
   var chip = chip_at(new_years_eve)
   with Bus = edit chip { Driver().set_alarm(first) }
-  chip.plan(:cut(each(0..=5)), skip: each(0..6))
+  chip.plan(:cut(each(0..=calls.alarm_save_size)), skip: each(0..calls.set_alarm.count()))
   with Bus = edit chip { expect Driver().set_alarm(second) fails :bus_failed }
 
   firings = next_firings(edit chip, 2)
@@ -160,7 +164,8 @@ test "a replacement that's cut short leaves one of the two alarms, on time" {
 test "a bus failure neither loses nor repeats an alarm" with Bus = chip_at(new_years_eve) {
   var driver = Driver(), fired = 0
   driver.set_alarm(new_years_eve + day + 5)
-  Bus.plan(:cut(each(0..=5)), skip: each(0..11))
+  skip = each(0..calls.poll_daily.count() + calls.fire_once.count())
+  Bus.plan(:cut(each(0..=calls.alarm_save_size)), skip)
   while Bus.sleep_until_woken() {
     if (driver.poll_alarm() catch :bus_failed { :idle }) is :fired(_) { fired += 1 }
   }
@@ -172,7 +177,7 @@ test "a bus failure neither loses nor repeats an alarm" with Bus = chip_at(new_y
 test "an erased alarm waits again if the time is set back" with Bus = chip_at(new_years_eve) {
   var driver = Driver()
   driver.set_alarm(new_years_eve)
-  Bus.plan(:cut(5), skip: 3)
+  Bus.plan(:cut(calls.alarm_save_size), skip: calls.fire_once.position(:save_alarm))
   expect driver.poll_alarm() fails :bus_failed
   driver.set_time(new_years_eve - 60)
   expect driver.poll_alarm() == :waiting(new_years_eve)
@@ -183,13 +188,14 @@ test "replacing an erased alarm leaves it or the new one, however that's cut sho
     with Bus = chip_at(new_years_eve) {
   var driver = Driver()
   driver.set_alarm(new_years_eve)
-  Bus.plan(:cut(5), skip: 3)
+  Bus.plan(:cut(calls.alarm_save_size), skip: calls.fire_once.position(:save_alarm))
   expect driver.poll_alarm() fails :bus_failed
 
-  (skip, stored) = (each(0..6), each(0, 4, 5))
+  skip = each(0..calls.set_alarm.count())
+  stored = each(0, calls.alarm_save_size - 1, calls.alarm_save_size)
   Bus.plan(:cut(stored), skip)
   expect driver.set_alarm(new_years_eve + 60) fails :bus_failed
-  is_replaced = (skip, stored) >= (2, 5)  // The third transfer is the save.
+  is_replaced = calls.set_alarm.saves_alarm(skip, stored)
   expect driver.poll_alarm()
     == if is_replaced { :waiting(new_years_eve + 60) } else { :fired(new_years_eve) }
 }
@@ -198,11 +204,11 @@ test "canceling that's cut short leaves no alarm, or one that's on time" {
   alarm = new_years_eve + day + 5
   var chip = chip_at(new_years_eve)
   with Bus = edit chip { Driver().set_alarm(alarm) }
-  (skip, stored) = (each(0..3), each(0..=5))
+  (skip, stored) = (each(0..calls.cancel_alarm.count()), each(0..=calls.alarm_save_size))
   chip.plan(:cut(stored), skip)
   with Bus = edit chip { expect Driver().cancel_alarm() fails :bus_failed }
 
-  is_canceled = (skip, stored) >= (1, 5)  // The second transfer is the save.
+  is_canceled = calls.cancel_alarm.saves_alarm(skip, stored)
   expect next_firings(edit chip, 2) == if is_canceled { [] } else { once_at(alarm) }
 }
 

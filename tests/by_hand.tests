@@ -3,6 +3,7 @@
 import ../bus { Bus }
 import ../driver/calendar { first_time, last_time }
 import ../rtc { Correction, Driver, Time }
+import ./helpers/calls
 import ./helpers/chips {
   chip_at, correct_after, damage_estimate, day, is_near, set_after, start, started_chip, trim_of,
 }
@@ -136,30 +137,33 @@ test "a setting takes no more transfers, and doesn't stop a healthy clock on the
   chip.byte_time = 1s / 28
   transfers = chip.transfers
   set_after(edit chip, 20ms * each(0..50), ahead: each(100, 5000))
-  expect chip.transfers - transfers == if has_alarm { 10 } else { 8 }
+  expect chip.transfers - transfers == calls.set_time_measuring.with_alarm(has_alarm).count()
   with Bus = edit chip { expect not Driver().now().lost_time }
 }
 
 // Twenty seconds is small enough to pass for drift.
 test "a stop at any point in a setting isn't taken for drift" {
   var chip = started_chip(0)
-  skip = each(0..8)
+  call = calls.set_time_measuring
+  skip = each(0..call.count())
   chip.plan(:stop(20s), skip)
   set_after(edit chip, 24h, ahead: 100)
   correction = correct_after(edit chip, 24h * 5)
 
   // A stop that the setting sees is cleared, and any later one is left for the correction.
-  expect correction.lesson == if skip <= 1 { :started } else { :lost_time }
+  expect correction.lesson
+    == if skip <= call.position(:read_status) { :started } else { :lost_time }
   expect correction.drift_ppb is none
 }
 
 test "a pause at any point in a setting isn't taken for drift" {
   var chip = started_chip(0)
-  skip = each(0..8)
+  call = calls.set_time_measuring
+  skip = each(0..call.count())
   chip.plan(:delay(20s), skip)
   set_after(edit chip, 24h, ahead: 100)
   expect correct_after(edit chip, 24h * 5)
-    == if skip <= 3 {
+    == if skip <= call.position(:hold) {
       Correction { error: 80, lesson: :learned, drift_ppb: 0 }
     } else {
       Correction { error: none, lesson: :lost_time, drift_ppb: none }
@@ -170,11 +174,14 @@ test "a pause at any point in a setting isn't taken for drift" {
 test "a setting that's cut short anywhere, and made again, isn't taken for drift" {
   var chip = started_chip(0)
   chip.pass(24h)
-  (skip, stored) = (each(0..8), each(0, 1, 3, 6, 13, 14))
+  call = calls.set_time_measuring
+  skip = each(0..call.count())
+  stored = each(0, 1, 3, 6, calls.drift_save_size - 1, calls.drift_save_size)
   chip.plan(:cut(stored), skip)
   with Bus = edit chip { expect Driver().set_time(start + day + 20) fails :bus_failed }
 
-  is_half_set = (skip, stored) >= (3, 1) and (skip, stored) < (7, 1)
+  is_half_set =
+    (skip, stored) >= (call.position(:hold), 1) and (skip, stored) < (call.position(:release), 1)
   set_after(edit chip, each(0s, 1s, 20s), ahead: 30)
   expect correct_after(edit chip, 24h * 5)
     == if is_half_set {
@@ -213,11 +220,11 @@ test "a setting leaves the trim alone, even if the estimate is damaged" {
 test "a setting finishes the trim of a correction that was cut short" {
   var chip = started_chip(50_000)
   chip.pass(24h * 30)
-  chip.plan(:cut(0), skip: 6)
+  chip.plan(:cut(0), skip: calls.correct.position(:write_trim))
   with Bus = edit chip { expect Driver().correct(start + 30 * day) fails :bus_failed }
   expect trim_of(chip) == 0
 
   transfers = chip.transfers
   set_after(edit chip, 0s, ahead: 20)
-  expect trim_of(chip) == -50 and chip.transfers - transfers == 9
+  expect trim_of(chip) == -50 and chip.transfers - transfers == calls.set_time_half_set.count()
 }

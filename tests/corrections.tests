@@ -2,6 +2,7 @@ import ../bus { Bus }
 import ../driver/calendar { first_time, last_time, to_digits }
 import ../rtc { Correction, Driver, Lesson, Reading, Time }
 import ../simulator { Chip }
+import ./helpers/calls
 import ./helpers/chips {
   chip_at, chip_error, correct_after, damage_estimate, day, is_held, is_near, measuring_chip, start,
   started_chip, trim_of, true_time,
@@ -73,12 +74,15 @@ test "a correction sets the time exactly, however far out the chip is" {
 }
 
 test "a correction's error is that of its first transfer" with Bus = chip_at(start) {
-  Bus.plan(:delay(20s), skip: each(1..=3))
+  Bus.plan(
+    :delay(20s),
+    skip: each(calls.correct.position(:load_drift)..=calls.correct.position(:hold)),
+  )
   expect Driver().correct(start).error == 0 and Driver().now().time == start + 20
 }
 
 test "a new chip's first correction allows for a pause on the bus" with Bus = Chip() {
-  Bus.plan(:delay(20s), skip: 1)
+  Bus.plan(:delay(20s), skip: calls.correct_stopped.position(:load_drift))
   _ = Driver().correct(start)
   expect Driver().now() == Reading { time: start + 20, battery_failed: true, lost_time: false }
 }
@@ -92,24 +96,25 @@ test "wherever the bus pauses in a correction, the time is right or is reported 
     with Bus = edit chip { Driver().set_alarm(start + day) }
   }
 
-  skip = each(1..12)
+  longest = calls.correct_stopped.with_alarm()
+  skip = each(longest.position(:load_drift)..longest.count())
   chip.plan(:delay(each(2s, 20s, 24h)), skip)
   _ = correct_after(edit chip, 0s)
   reading = with Bus = edit chip { Driver().now() }
 
   // A pause before the hold costs nothing. One inside it loses ticks, which the chip can only
   // report once an earlier stop's flag has been cleared.
-  hold = if has_alarm { 4 } else { 3 }
+  stopped = calls.correct_stopped.with_alarm(has_alarm)
   is_right = reading.time == true_time(chip)
-  if skip <= hold {
+  if skip <= stopped.position(:hold) {
     expect is_right and not reading.lost_time
-  } else if skip > hold + 1 or not has_stopped {
+  } else if skip > stopped.position(:clear_stopped) or not has_stopped {
     expect is_right or reading.lost_time
   }
 }
 
 test "a correction stops at the end of the calendar" with Bus = chip_at(start) {
-  Bus.plan(:delay(each(0s, 5s)), skip: 1)
+  Bus.plan(:delay(each(0s, 5s)), skip: calls.correct.position(:load_drift))
   _ = Driver().correct(last_time)
   expect Driver().now().time == last_time
 }
@@ -142,7 +147,7 @@ test "a correction that finds the chip right writes nothing" {
   transfers = chip.transfers
   expect correct_after(edit chip, 1h)
     == Correction { error: 0, lesson: :measuring, drift_ppb: none }
-  expect chip.transfers == transfers + 2
+  expect chip.transfers == transfers + 2  // It reads the clock and loads the drift.
 }
 
 test "a correction that finds the chip right still saves what it learns, and trims" {
@@ -187,7 +192,7 @@ test "a stop isn't taken for drift, even if the time is set before the next corr
 test "a stop at any point in a correction isn't taken for drift" {
   var chip = measuring_chip(10_000)
   if each(true, false) { chip.stop_for(1s) }
-  chip.plan(:stop(20s), skip: each(0..10))
+  chip.plan(:stop(20s), skip: each(0..calls.correct_stopped.count()))
   _ = correct_after(edit chip, 24h)
   correction = correct_after(edit chip, 24h * 5)
   expect correction.drift_ppb is none or is_near(correction, 10_000, 6000)
@@ -206,7 +211,8 @@ test "setting the time keeps what was learned, even if it's cut short" {
   learned = correct_after(edit chip, 24h * 20).drift_ppb
   time = each(first_time, start - day, true_time(chip), start + 400 * day, last_time)
   if each(true, false) {
-    chip.plan(:cut(each(0, 1, 13, 14)), skip: each(0..8))
+    stored = each(0, 1, calls.drift_save_size - 1, calls.drift_save_size)
+    chip.plan(:cut(stored), skip: each(0..calls.set_time_measuring.count()))
     with Bus = edit chip { expect Driver().set_time(time) fails :bus_failed }
   } else {
     with Bus = edit chip { Driver().set_time(time) }
@@ -221,7 +227,9 @@ test "a correction that's cut short anywhere doesn't spoil the estimate" {
   has_stopped = each(true, false)
   if has_stopped { chip.stop_for(20s) }
   chip.pass(24h * 3)
-  chip.plan(:cut(each(0, 1, 3, 13, 14)), skip: each(0..if has_stopped { 10 } else { 9 }))
+  call = if has_stopped { calls.correct_stopped } else { calls.correct }
+  stored = each(0, 1, 3, calls.drift_save_size - 1, calls.drift_save_size)
+  chip.plan(:cut(stored), skip: each(0..call.count()))
   reference = true_time(chip)
   with Bus = edit chip { expect Driver().correct(reference) fails :bus_failed }
 
@@ -307,7 +315,8 @@ test "an implausible correction that's cut short anywhere doesn't spoil the esti
     with Bus = edit chip { Driver().set_alarm(start + 400 * day) }
   }
 
-  chip.plan(:cut(each(0, 1, 3, 13, 14)), skip: each(0..if has_alarm { 11 } else { 9 }))
+  stored = each(0, 1, 3, calls.drift_save_size - 1, calls.drift_save_size)
+  chip.plan(:cut(stored), skip: each(0..calls.correct.with_alarm(has_alarm).count()))
   wrong = true_time(chip) + 60
   with Bus = edit chip { expect Driver().correct(wrong) fails :bus_failed }
 
@@ -332,7 +341,7 @@ test "any time can follow an implausible one, and neither takes more transfers" 
   for (reference, lesson) in [(wrong, Lesson.implausible), (next, Lesson.started)] {
     transfers = chip.transfers
     with Bus = edit chip { expect Driver().correct(reference).lesson == lesson }
-    expect chip.transfers - transfers <= if has_alarm { 11 } else { 9 }
+    expect chip.transfers - transfers <= calls.correct.with_alarm(has_alarm).count()
   }
 }
 
@@ -378,7 +387,7 @@ test "a damaged estimate is learned again, and not from a measurement under its 
 test "a pause before a correction reads a new minute is neither drift nor lost" {
   var chip = started_chip(0)
   chip.pass(120h - 300us - chip.elapsed)
-  chip.plan(:delay(each(20s, 50s, 57s, 0s)), skip: 1)
+  chip.plan(:delay(each(20s, 50s, 57s, 0s)), skip: calls.second_read)
   expect (with Bus = edit chip { Driver().correct(start + 431_999) })
     == Correction { error: 0, lesson: :learned, drift_ppb: 0 }
   reading = with Bus = edit chip { Driver().now() }
@@ -416,7 +425,10 @@ test "a change of minute makes no difference to a correction" (
       Bus.byte_time = 1us * byte_micros
       Bus.pass(24h * days - Bus.byte_time * (tick_before_byte + 1) - Bus.elapsed)
       first_read = since + (Bus.elapsed + Bus.byte_time).seconds()
-      Bus.plan(if is_stop { :stop(1ms * pause_ms) } else { :delay(1ms * pause_ms) }, skip: 1)
+      Bus.plan(
+        if is_stop { :stop(1ms * pause_ms) } else { :delay(1ms * pause_ms) },
+        skip: calls.second_read,
+      )
       corrections.push(Driver().correct(first_read + ahead))
       expect corrections.last()?.error == -ahead
 
@@ -434,19 +446,22 @@ test "a correction counts each change of minute that tears a read, and makes thr
   delays = each(1, 2)
   var chip = chip_at(start + 59)
   chip.pass(1s - chip.byte_time * 4)
-  for skip in 1..=delays { chip.plan(:delay(1m - chip.byte_time * 8), skip) }
+  for i in 0..delays {
+    chip.plan(:delay(1m - chip.byte_time * 8), skip: calls.second_read + i)
+  }
+
   with Bus = edit chip {
     if delays == 1 { expect Driver().correct(start + 59).error == 0 }
     if delays == 2 { expect Driver().correct(start + 59) fails :unsteady }
   }
 
-  expect chip.transfers == if delays == 1 { 11 } else { 3 }
+  expect chip.transfers == if delays == 1 { calls.correct.count() + 2 } else { 3 }
 }
 
 test "a change of minute that goes by in a long pause is taken for error"
     with Bus = chip_at(start + 59) {
   Bus.pass(1s - Bus.byte_time * 4)
-  Bus.plan(:delay(70s), skip: 1)
+  Bus.plan(:delay(70s), skip: calls.second_read)
   expect Driver().correct(start + 59).error == 60
 }
 

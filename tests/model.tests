@@ -6,6 +6,7 @@ import tasks
 import ../bus { Bus }
 import ../rtc { AlarmState, BadInterval, Correction, Driver, Interval, Time }
 import ../simulator { Chip, CrystalError }
+import ./helpers/calls
 import ./helpers/chips { at, chip_at, day, is_held, trim_of }
 import ./helpers/firings { plain_occurrence }
 
@@ -138,7 +139,7 @@ fn World.restart(edit self) {
 }
 
 fn World.call(edit self, call: Call) {
-  skip = @rng.below(12)
+  skip = @rng.below(calls.correct_stopped.with_alarm().count())
   is_cut = @rng.below(3) == 0
   if is_cut {
     @chip.plan(:cut(@rng.below(16)), skip)
@@ -150,7 +151,7 @@ fn World.call(edit self, call: Call) {
 
     // If the chip is read late, the reference is no longer right, and no driver could know. Nor
     // could it if a change of minute goes by between two reads.
-    is_unseen = skip == 0 or (skip == 1 and pause > 57s)
+    is_unseen = skip == 0 or (skip == calls.second_read and pause > 57s)
     if call is :correct | :mislead and is_unseen { @are_references_right = false }
   }
 

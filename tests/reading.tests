@@ -1,6 +1,7 @@
 import ../bus { Bus }
 import ../rtc { Driver, Reading }
 import ../simulator { Chip }
+import ./helpers/calls
 import ./helpers/chips { at, chip_at }
 import ./helpers/registers
 
@@ -39,7 +40,9 @@ test "retries that are held up to the next change of minute don't go on forever"
   delays = each(1, 2)
   var chip = chip_at(shown)
   chip.pass(1s - chip.byte_time * 4)
-  for skip in 1..=delays { chip.plan(:delay(1m - chip.byte_time * 8), skip) }
+  for i in 0..delays {
+    chip.plan(:delay(1m - chip.byte_time * 8), skip: calls.second_read + i)
+  }
 
   with Bus = edit chip {
     if delays == 1 { expect Driver().now().time == shown + 61 }

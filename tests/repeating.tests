@@ -2,6 +2,7 @@ import ../bus { Bus }
 import ../driver/calendar { first_time, last_time }
 import ../rtc { BadInterval, Driver, Interval, Time }
 import ../simulator { Chip }
+import ./helpers/calls
 import ./helpers/chips { at, chip_at, day }
 import ./helpers/firings { next_firings_by, once_at, plain_occurrence, repeats_at, repeats_every }
 import ./helpers/registers
@@ -176,7 +177,7 @@ test "a stop makes the occurrences late, and a dead battery takes them" with Bus
 test "a half-set clock keeps the product awake, and then the schedule goes on"
     with Bus = logger_chip() {
   var driver = Driver()
-  Bus.plan(:cut(3), skip: 7)
+  Bus.plan(:cut(3), skip: calls.set_time.with_alarm().position(:write_time))
   expect driver.set_time(today("09:00")) fails :bus_failed
   expect driver.poll_alarm() fails :not_set
   expect Bus.is_wake_line_on()
@@ -216,20 +217,22 @@ test "each call takes the transfers that README.md gives, on the slowest bus"
   expect counts == [7, 4, 9, 7, 10, 11, 1, 3]
 }
 
-// A poll that fires makes nine transfers, of ten bytes at most. The sixth is the save.
 test "a poll that's cut short anywhere neither repeats a firing nor stops the schedule" {
   var chip = logger_chip(), driver = Driver()
   expect chip.sleep_until_woken()
-  (skip, stored, restarts) = (each(0..9), each(0..=10), each(false, true))
+  call = calls.fire_repeating
+  save = call.position(:save_alarm)
+  (skip, stored) = (each(0..call.count()), each(0..=calls.alarm_load_size))
+  restarts = each(false, true)
   chip.plan(:cut(stored), skip)
   state = with Bus = edit chip {
     some(driver.poll_alarm()) catch :bus_failed { none }
   }
 
-  expect state == if skip <= 5 { none } else { :fired_repeating(today("00:15"), 0) }
+  expect state == if skip <= save { none } else { :fired_repeating(today("00:15"), 0) }
   if restarts { driver = Driver() }
 
-  is_lost = restarts and skip == 5 and stored >= 5
+  is_lost = restarts and skip == save and stored >= calls.alarm_save_size
   if state is none and not is_lost {
     expect next_firings_by(edit chip, edit driver, 1) == repeats_at([today("00:15")])
   }
@@ -238,10 +241,11 @@ test "a poll that's cut short anywhere neither repeats a firing nor stops the sc
 }
 
 // Returns a logger whose poll for 00:15 has just failed, in a save that may have got through.
-fn after_failed_poll(stored: Size) -> (Chip, Driver) {
+fn after_failed_poll(is_saved: Bool) -> (Chip, Driver) {
   var chip = logger_chip(), driver = Driver()
   expect chip.sleep_until_woken()
-  chip.plan(:cut(stored), skip: 5)
+  stored = if is_saved { calls.alarm_save_size } else { 0 }
+  chip.plan(:cut(stored), skip: calls.fire_repeating.position(:save_alarm))
   with Bus = edit chip { expect driver.poll_alarm() fails :bus_failed }
   (chip, driver)
 }
@@ -251,7 +255,8 @@ test "a poll after some that failed answers as if they'd never been made" {
   with Bus = edit chip {
     for wait in [15m, 20m][..each(1, 2)] {
       Bus.pass(wait)
-      Bus.plan(:cut(each(0..=10)), skip: each(0..=5))
+      skip = each(0..=calls.fire_repeating.position(:save_alarm))
+      Bus.plan(:cut(each(0..=calls.alarm_load_size)), skip)
       expect driver.poll_alarm() fails :bus_failed
     }
 
@@ -262,7 +267,7 @@ test "a poll after some that failed answers as if they'd never been made" {
 }
 
 test "a change of time after a failed poll doesn't leave the product asleep" {
-  var (chip, driver) = after_failed_poll(each(0, 5))
+  var (chip, driver) = after_failed_poll(is_saved: each(false, true))
   time = today(each("00:10", "00:15", "00:20"))
   with Bus = edit chip {
     if each(true, false) { driver.set_time(time) } else { _ = driver.correct(time) }
@@ -273,7 +278,7 @@ test "a change of time after a failed poll doesn't leave the product asleep" {
 }
 
 test "an unreported occurrence waits again if the time is set back, and is saved again" {
-  var (chip, driver) = after_failed_poll(5)
+  var (chip, driver) = after_failed_poll(is_saved: true)
   with Bus = edit chip {
     driver.set_time(march_first)
     expect driver.poll_alarm() == :waiting(today("00:15"))
@@ -284,7 +289,7 @@ test "an unreported occurrence waits again if the time is set back, and is saved
 }
 
 test "a restart after a failed poll can leave one wake for the occurrence that it lost" {
-  var (chip, driver) = after_failed_poll(5)
+  var (chip, driver) = after_failed_poll(is_saved: true)
   with Bus = edit chip {
     driver.set_time(march_first)
     driver = Driver()
@@ -297,7 +302,7 @@ test "a restart after a failed poll can leave one wake for the occurrence that i
 test "a failed poll doesn't lose the calendar's last occurrence" with Bus = chip_at(last_time - 9) {
   var driver = Driver()
   driver.set_repeating_alarm(last_time - 70, :seconds(60))
-  Bus.plan(:cut(5), skip: 4)
+  Bus.plan(:cut(calls.alarm_save_size), skip: calls.fire_last.position(:save_alarm))
   expect driver.poll_alarm() fails :bus_failed
   driver.set_time(last_time - 5)
   expect Bus.is_wake_line_on() and driver.poll_alarm() == :fired_repeating(last_time - 10, 1)
@@ -313,7 +318,8 @@ test "a replacement that's cut short anywhere leaves one whole schedule" {
   }
 
   repeats = each(true, false)
-  (skip, stored) = (each(0..if repeats { 7 } else { 6 }), each(0..=10))
+  call = if repeats { calls.set_repeating_alarm } else { calls.set_alarm }
+  (skip, stored) = (each(0..call.count()), each(0..=calls.alarm_load_size))
   chip.plan(:cut(stored), skip)
   with Bus = edit chip {
     if repeats {
@@ -323,7 +329,7 @@ test "a replacement that's cut short anywhere leaves one whole schedule" {
     if not repeats { expect driver.set_alarm(today("00:20")) fails :bus_failed }
   }
 
-  expected = if (skip, stored) < (if repeats { 3 } else { 2 }, 5) {
+  expected = if not call.saves_alarm(skip, stored) {
     repeats_at([today("00:15"), today("00:30"), today("00:45")])
   } else if repeats {
     repeats_at([today("00:20"), today("01:20"), today("02:20")])
@@ -339,7 +345,8 @@ test "a one-off alarm stays one-off if a repeating one is cut short before its s
   var chip = logger_chip(), driver = Driver()
   with Bus = edit chip {
     driver.set_alarm(today("00:10"))
-    Bus.plan(:cut(each(0..=4)), skip: each(0..=3))
+    skip = each(0..=calls.set_repeating_alarm.position(:save_alarm))
+    Bus.plan(:cut(each(0..calls.alarm_save_size)), skip)
     expect driver.set_repeating_alarm(today("00:20"), :months(1)) fails :bus_failed
   }
 
@@ -348,17 +355,22 @@ test "a one-off alarm stays one-off if a repeating one is cut short before its s
 
 test "a cancel that's cut short anywhere leaves the schedule whole or gone" {
   var chip = logger_chip(), driver = Driver()
-  (skip, stored) = (each(0..3), each(0..=10))
+  (skip, stored) = (each(0..calls.cancel_alarm.count()), each(0..=calls.alarm_load_size))
   chip.plan(:cut(stored), skip)
   with Bus = edit chip { expect Driver().cancel_alarm() fails :bus_failed }
   expect next_firings_by(edit chip, edit driver, 2)
-    == if (skip, stored) >= (1, 5) { [] } else { repeats_at([today("00:15"), today("00:30")]) }
+    == if calls.cancel_alarm.saves_alarm(skip, stored) {
+      []
+    } else {
+      repeats_at([today("00:15"), today("00:30")])
+    }
 }
 
 test "a cancel or a replacement that fails after a failed poll doesn't drop just that firing" {
-  var (chip, driver) = after_failed_poll(5)
+  var (chip, driver) = after_failed_poll(is_saved: true)
   cancels = each(true, false)
-  chip.plan(:cut(each(0..=5)), skip: each(0..if cancels { 2 } else { 4 }))
+  call = if cancels { calls.cancel_alarm } else { calls.set_repeating_alarm }
+  chip.plan(:cut(each(0..=calls.alarm_save_size)), skip: each(0..=call.position(:save_alarm)))
   with Bus = edit chip {
     if cancels { expect driver.cancel_alarm() fails :bus_failed }
     if not cancels {
@@ -372,8 +384,8 @@ test "a cancel or a replacement that fails after a failed poll doesn't drop just
 }
 
 test "whichever schedule a restart leaves after two failures, the product is woken for it" {
-  var (chip, driver) = after_failed_poll(5)
-  chip.plan(:cut(5), skip: 3)
+  var (chip, driver) = after_failed_poll(is_saved: true)
+  chip.plan(:cut(calls.alarm_save_size), skip: calls.set_repeating_alarm.position(:save_alarm))
   with Bus = edit chip {
     expect driver.set_repeating_alarm(today("00:05"), :seconds(60)) fails :bus_failed
     driver.set_time(march_first)

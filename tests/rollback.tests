@@ -4,6 +4,7 @@ import ../bus { Bus }
 import ../driver/calendar { to_digits }
 import ../rtc { Driver, Time }
 import ../simulator { Chip }
+import ./helpers/calls
 import ./helpers/chips { start }
 import ./helpers/firings { Firing, next_firings, once_at, repeats_every }
 import ./helpers/registers
@@ -94,15 +95,16 @@ test "a repeating alarm that's set after a rollback repeats, or if it's cut may 
   var chip = rolled_back_chip()
   with Bus = edit chip { Driver().set_time(start) }
 
-  // The call makes seven transfers, and the fourth is the save.
-  (skip, stored) = (each(0..=7), each(0..=10))
-  if skip < 7 { chip.plan(:cut(stored), skip) }
+  call = calls.set_repeating_alarm
+  (skip, stored) = (each(0..=call.count()), each(0..=calls.alarm_load_size))
+  is_cut = skip < call.count()
+  if is_cut { chip.plan(:cut(stored), skip) }
   with Bus = edit chip {
-    Driver().set_repeating_alarm(start + 600, :seconds(600)) catch :bus_failed { expect skip < 7 }
+    Driver().set_repeating_alarm(start + 600, :seconds(600)) catch :bus_failed { expect is_cut }
   }
 
   expect next_firings(edit chip, 3)
-    == if (skip, stored) < (3, 5) {
+    == if not call.saves_alarm(skip, stored) {
       once_at(start + 3600)
     } else {
       repeats_every(start + 600, 600, 3)

@@ -1,6 +1,7 @@
 import ../bus { Bus }
 import ../rtc { Driver, Reading, Time }
 import ../simulator { Chip }
+import ./helpers/calls
 import ./helpers/chips { at, chip_at }
 
 test "a time that's set reads back" (time: Time) with Bus = Chip() {
@@ -23,7 +24,7 @@ test "a tick at any point while the time is set does no harm" {
 test "a time that's half set is never returned" with Bus = chip_at(at("2027-01-06T12:00:00Z")) {
   var driver = Driver()
   wanted = at("2031-07-22T03:15:40Z")
-  Bus.plan(:cut(each(0..=14)), skip: each(0..8))
+  Bus.plan(:cut(each(0..=calls.drift_save_size)), skip: each(0..calls.set_time.count()))
   expect driver.set_time(wanted) fails :bus_failed
 
   time = some(driver.now().time) catch :not_set { none }
@@ -35,7 +36,8 @@ test "a time that's half set is never returned" with Bus = chip_at(at("2027-01-0
 
 test "ticks that are lost while the time is set are reported" with Bus = Chip() {
   var driver = Driver()
-  Bus.plan(:delay(5s), skip: each(5..8))  // These are the transfers after the flag is cleared.
+  call = calls.set_time
+  Bus.plan(:delay(5s), skip: each(call.position(:clear_stopped) + 1..call.count()))
   driver.set_time(at("2027-01-06T12:00:00Z"))
   expect driver.now().lost_time
 }

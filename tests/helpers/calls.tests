@@ -26,6 +26,9 @@ pub type Transfer =
 pub const alarm_save_size = 5
 pub const drift_save_size = 14
 
+// The longest transfer of an alarm's calls.
+pub const alarm_load_size = 10
+
 // If the minute changes during a call's first transfer, this one reads the clock again.
 pub const second_read = 1
 
@@ -36,6 +39,11 @@ pub fn Sequence.count(self) -> Size { @transfers.size }
 // How many transfers come before this one, which is the `skip` for a mishap there.
 pub fn Sequence.position(self, transfer: Transfer) -> Size {
   @transfers.find(transfer) else panic("the call makes no such transfer")
+}
+
+// Whether the alarm is saved in full, if the transfer at `skip` is cut after `stored` bytes.
+pub fn Sequence.saves_alarm(self, skip: Size, stored: Size) -> Bool {
+  (skip, stored) >= (@position(:save_alarm), alarm_save_size)
 }
 
 // What a change of time becomes if there's an alarm that isn't due.
