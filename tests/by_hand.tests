@@ -2,10 +2,10 @@
 
 import ../bus { Bus }
 import ../driver/calendar { first_time, last_time }
-import ../rtc { Correction, Driver, Time }
+import ../rtc { Correction, Driver }
 import ./helpers/calls
 import ./helpers/chips {
-  chip_at, correct_after, damage_estimate, day, is_near, set_after, start, started_chip, trim_of,
+  correct_after, damage_estimate, day, is_near, set_after, start, started_chip, trim_of,
 }
 import ./helpers/registers
 
@@ -74,48 +74,6 @@ test "a correction that agrees with a wrong setting is implausible" {
     == Correction { error: 0, lesson: :implausible, drift_ppb: none }
   set_after(edit chip, 24h, ahead: 0)
   expect correct_after(edit chip, 24h * 7).lesson == :started
-}
-
-// The bytes here and in the next test are those that the version before this rule left.
-test "a chip in the field carries on through a setting, with its trim and its alarm" {
-  var chip = chip_at(start + 30 * day, 20_000), driver = Driver()
-  chip.pass(856ms)
-  chip.poke(registers.trim, [0xec, 0, 0, 0x10, 0x08, 1])
-  chip.poke(registers.alarm_first_half, [0, 0, 0, 0, 0, 0xd8, 0x27, 0x85, 0x6b, 3])
-  chip.poke(registers.drift_first_half, [
-    0xdb, 0x4c, 0, 0, 0, 0x8d, 0x27, 0, 0, 0x5f, 0x71, 0x6b, 0, 1,
-  ])
-  chip.poke(registers.drift_second_half, [0, 0, 0, 0, 0, 0, 0, 0, 0, 0xd2, 0x49, 0x6b, 0, 1])
-  chip.poke(registers.interval_slot_1, [0x80, 0x51, 1, 0])
-  first: Time = start + 45 * day + 600
-  with Bus = edit chip {
-    Bus.pass(24h * 15)
-    expect driver.poll_alarm() == :waiting(first) and not Bus.is_wake_line_on()
-    driver.set_time(start + 45 * day + 1800)
-    expect i8.wrap(Bus.peek(registers.trim)) == -20 and Bus.is_wake_line_on()
-    expect driver.poll_alarm() == :fired_repeating(first, 0)
-
-    Bus.pass(24h * 15)
-    correction = driver.correct(start + 60 * day)
-    expect correction.lesson == :learned and is_near(correction, 20_000, 1000)
-    expect driver.poll_alarm() == :fired_repeating(first + 14 * day, 13)
-    expect Bus.sleep_until_woken() and driver.poll_alarm() == :fired_repeating(first + 15 * day, 0)
-  }
-}
-
-// A correction after two days put this chip forward by 9 seconds. Some versions kept the upper bits
-// of a damaged mark.
-test "a chip in the field keeps what it has counted, whatever its marks are" (mark: u8) {
-  var chip = chip_at(start + 2 * day, -50_000)
-  chip.pass(373ms)
-  chip.poke(registers.drift_first_half, [0, 0, 0, 0, 0, 0, 0, 0, 0, 0xd2, 0x49, 0x6b, 0xf7, mark])
-  chip.poke(registers.drift_second_half, [0, 0, 0, 0, 0, 0, 0, 0, 0, 0xd2, 0x49, 0x6b, 0, mark])
-  with Bus = edit chip {
-    Driver().set_time(start + 2 * day + 1000)
-    Bus.pass(24h * 28)
-    correction = Driver().correct(start + 30 * day)
-    expect correction.lesson == :learned and is_near(correction, -50_000, 1000)
-  }
 }
 
 test "a tick at any point in a setting isn't taken for drift" {

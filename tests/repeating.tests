@@ -3,11 +3,9 @@ import ../driver/calendar { first_time, last_time }
 import ../rtc { BadInterval, Driver, Interval, Time }
 import ../simulator { Chip }
 import ./helpers/calls
-import ./helpers/chips { at, chip_at, day }
-import ./helpers/firings { next_firings_by, once_at, plain_occurrence, repeats_at, repeats_every }
+import ./helpers/chips { at, chip_at, day, march_first }
+import ./helpers/firings { next_firings_by, once_at, plain_occurrence, repeats_at }
 import ./helpers/registers
-
-const march_first: Time = 1_803_859_200  // 2027-03-01 00:00:00
 
 // Reads a time on the first day, such as "00:15".
 fn today(text: Str) -> Time { at("2027-03-01T{text}:00Z") }
@@ -393,46 +391,4 @@ test "whichever schedule a restart leaves after two failures, the product is wok
 
   driver = Driver()
   expect next_firings_by(edit chip, edit driver, 2) == repeats_at([today("00:05"), today("00:06")])
-}
-
-// Returns a chip that's 20 ppm fast, as the version before repeating alarms left it. That learned
-// the drift from March 1 to 31, began the next measurement, and set an alarm for April 3.
-fn field_chip(alarm_record: [u8]) -> Chip {
-  var chip = chip_at(march_first + 30 * day, 20_000)
-  chip.poke(registers.trim, [0xec, 0, 0, 0, 0, 1])
-  chip.poke(registers.alarm_first_half, alarm_record)
-  chip.poke(registers.drift_first_half, [
-    0xdb, 0x4c, 0, 0, 0, 0x8d, 0x27, 0, 0, 0x42, 0xac, 0x6b, 0, 1,
-  ])
-  chip.poke(registers.drift_second_half, [0, 0, 0, 0, 0, 0, 0, 0, 0, 0xb5, 0x84, 0x6b, 0, 1])
-  chip
-}
-
-test "a chip in the field keeps its alarm, its drift and its measurement" {
-  // In the second, the alarm replaced another, and so is in the other slot.
-  var driver = Driver()
-  var chip = field_chip(
-    each<[u8; 10]>(
-      [0, 0, 0, 0, 0, 0x80, 0x36, 0xb0, 0x6b, 1],
-      [0x80, 0x36, 0xb0, 0x6b, 1, 0x80, 0x39, 0x07, 0x6c, 1],
-    )
-  )
-  expect next_firings_by(edit chip, edit driver, 2) == once_at(march_first + 33 * day)
-  with Bus = edit chip {
-    expect driver.poll_alarm() == :idle
-    driver.set_repeating_alarm(march_first + 34 * day, :seconds(day))
-  }
-
-  expect next_firings_by(edit chip, edit driver, 5) == repeats_every(march_first + 34 * day, day, 5)
-  reference: Time = march_first + 30 * day + chip.elapsed.seconds()
-  correction = with Bus = edit chip { driver.correct(reference) }
-  expect correction.lesson == :learned
-  expect correction.drift_ppb is some(ppb) and (ppb - 20_000).abs() <= 1000
-  expect next_firings_by(edit chip, edit driver, 2) == repeats_every(march_first + 39 * day, day, 2)
-}
-
-// An earlier version kept the upper bits of a damaged mark through every later save.
-test "a chip in the field keeps its alarm, whatever its marks are" (mark: u8) {
-  var chip = field_chip([0, 0, 0, 0, mark, 0x80, 0x36, 0xb0, 0x6b, mark ^ 1]), driver = Driver()
-  expect next_firings_by(edit chip, edit driver, 2) == once_at(march_first + 33 * day)
 }

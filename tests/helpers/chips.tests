@@ -8,7 +8,8 @@ import ./calls
 import ./registers
 
 pub const day = 86_400
-pub const start: Time = 1_800_000_000  // 2027-01-15 08:00:00
+pub const start: Time = 1_800_000_000        // 2027-01-15 08:00:00
+pub const march_first: Time = 1_803_859_200  // 2027-03-01 00:00:00
 
 // Reads a time such as "2027-01-06T12:00:00Z".
 pub fn at(text: Str) -> Time { (time.parse(text) else panic("not a time")).seconds() }
