@@ -85,20 +85,6 @@ test "a tick at any point in a setting isn't taken for drift" {
   expect correction.lesson == :learned and correction.drift_ppb == 0
 }
 
-test "a setting takes no more transfers, and doesn't stop a healthy clock on the slowest bus" {
-  var chip = started_chip(0)
-  has_alarm = each(true, false)
-  if has_alarm {
-    with Bus = edit chip { Driver().set_alarm(last_time) }
-  }
-
-  chip.byte_time = 1s / 28
-  transfers = chip.transfers
-  set_after(edit chip, 20ms * each(0..50), ahead: each(100, 5000))
-  expect chip.transfers - transfers == calls.set_time_measuring.with_alarm(has_alarm).count()
-  with Bus = edit chip { expect not Driver().now().lost_time }
-}
-
 // Twenty seconds is small enough to pass for drift.
 test "a stop at any point in a setting isn't taken for drift" {
   var chip = started_chip(0)

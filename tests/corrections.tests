@@ -31,37 +31,6 @@ test "a crystal beyond the trim's reach gets all the trim there is" {
   expect trim_of(chip) == trim
 }
 
-// Each of these corrections rounds to a whole second, and many have a tick in the middle.
-test "frequent corrections over a slow bus don't bias the estimate" {
-  ppb = each(-40_000, 0, 15_000)
-  var chip = chip_at(start, ppb)
-  var latest = Correction { error: none, lesson: :started, drift_ppb: none }
-  chip.byte_time = 5ms
-  while chip.elapsed < 24h * 13 {
-    latest = correct_after(edit chip, 1h + 137ms)
-    expect latest.lesson is :started | :measuring | :learned
-  }
-
-  expect is_near(latest, ppb, 2000)
-}
-
-test "a correction doesn't stop a perfect crystal's clock, however slow the bytes" {
-  var chip = measuring_chip(0)
-  if each(true, false) {
-    alarm = true_time(chip) + each(0, day)
-    with Bus = edit chip { Driver().set_alarm(alarm) }
-  }
-
-  // The longest transfer has 28 bytes and the chip allows it a second, so no bus can be slower.
-  chip.byte_time = each(90us, 5ms, 30ms, 1s / 28)
-  chip.pass(20ms * each(0..50))
-  reference = true_time(chip) + 5
-  with Bus = edit chip {
-    _ = Driver().correct(reference)
-    expect not Driver().now().lost_time
-  }
-}
-
 test "a correction sets the time exactly, however far out the chip is" {
   var chip = measuring_chip(0)
   chip.pass(chip.until_tick())
@@ -392,18 +361,6 @@ test "a pause before a correction reads a new minute is neither drift nor lost" 
     == Correction { error: 0, lesson: :learned, drift_ppb: 0 }
   reading = with Bus = edit chip { Driver().now() }
   expect reading.time == true_time(chip) and not reading.lost_time
-}
-
-test "a change of minute on a slow bus doesn't make a true time implausible"
-    with Bus = Chip(199_000) {
-  Driver().set_time(start)
-  Bus.pass(900ms)
-  Bus.byte_time = 30ms
-  began = Bus.elapsed
-  _ = Driver().correct(start)
-  Bus.pass(began + 4_977_900ms - Bus.elapsed)
-  expect Driver().correct(start + 4977)
-    == Correction { error: 2, lesson: :measuring, drift_ppb: none }
 }
 
 type ByteMicros = Int where 1 <= it <= 30_000

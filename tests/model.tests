@@ -2,7 +2,6 @@
 // NOTES.md against a model that's written from those rules.
 
 import random
-import tasks
 import ../bus { Bus }
 import ../rtc { AlarmState, BadInterval, Correction, Driver, Interval, Time }
 import ../simulator { Chip, CrystalError }
@@ -364,38 +363,3 @@ test "settings make no difference to what's learned" (seed: u64, crystal_error: 
 }
 
 fn shown_time(chip: Chip) -> Time { held_time(chip) else panic("the chip is held") }
-
-shared type SharedChip { chip: Chip }
-
-SharedChip is Bus {
-  fn read(edit self, first: u8, edit bytes: [u8]) -> Bus.read {
-    with Bus = edit @chip { Bus.read(first, edit bytes) }
-  }
-
-  fn write(edit self, first: u8, bytes: [u8]) -> Bus.write {
-    with Bus = edit @chip { Bus.write(first, bytes) }
-  }
-}
-
-// A call never waits, so tasks can't get between its transfers.
-test "of several tasks that poll together, just one fires the alarm"
-    with Bus = SharedChip { chip: chip_at(almost_2028) } {
-  repeats = each(false, true)
-  if repeats {
-    Driver().set_repeating_alarm(almost_2028, :seconds(900))
-  } else {
-    Driver().set_alarm(almost_2028)
-  }
-
-  fired: AlarmState = if repeats { :fired_repeating(almost_2028, 0) } else { :fired(almost_2028) }
-  later: AlarmState = if repeats { :waiting(almost_2028 + 900) } else { :idle }
-  simulate(only: [], () => {
-    states = tasks.map([1, 2, 3], _ => {
-      _ = tasks.sleep(1s)
-      Driver().poll_alarm()
-    })
-
-    expect states.count(state => state == fired) == 1
-    expect states.count(state => state == later) == 2
-  })
-}

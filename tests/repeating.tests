@@ -192,29 +192,6 @@ test "an interval that makes no sense is reported, and can be replaced" with Bus
   expect driver.poll_alarm() == :fired_repeating(march_first, 0)
 }
 
-test "each call takes the transfers that README.md gives, on the slowest bus"
-    with Bus = chip_at(march_first) {
-  var driver = Driver(), counts = List<Int>()
-  Bus.byte_time = 1s / 28
-  for step in 0..8 {
-    transfers = Bus.transfers
-    match step {
-      0 => driver.set_repeating_alarm(march_first + 10, each(Interval.seconds(2 * day), :months(1)))
-      1 | 2 | 3 => _ = driver.poll_alarm()
-      4 => driver.set_time(march_first + 60)
-      5 => _ = driver.correct(march_first + 120)
-      6 => _ = driver.now()
-      else => driver.cancel_alarm()
-    }
-
-    counts.push(Bus.transfers - transfers)
-    if step == 1 or step == 2 { expect Bus.sleep_until_woken() }
-  }
-
-  // The polls have nothing to do, fire, and arm the hardware for another day.
-  expect counts == [7, 4, 9, 7, 10, 11, 1, 3]
-}
-
 test "a poll that's cut short anywhere neither repeats a firing nor stops the schedule" {
   var chip = logger_chip(), driver = Driver()
   expect chip.sleep_until_woken()

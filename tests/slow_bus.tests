@@ -1,10 +1,18 @@
-// The limit that README.md gives on the bus's speed.
+// Slow buses: within README.md's limit on speed, beyond it, and the slowest that the chip allows.
 
 import ../bus { Bus }
-import ../rtc { Driver, Lesson, Reading }
+import ../driver/calendar { last_time }
+import ../rtc { Correction, Driver, Interval, Lesson, Reading }
 import ../simulator { Chip }
-import ./helpers/chips { day, is_near, start, started_chip, true_time }
+import ./helpers/calls
+import ./helpers/chips {
+  chip_at, correct_after, day, is_near, march_first, measuring_chip, set_after, start, started_chip,
+  true_time,
+}
 import ./helpers/registers
+
+// The longest transfer has 28 bytes and the chip allows it a second, so no bus can be slower.
+const slowest_byte_time = 1s / 28
 
 type Pace =
   | per_byte(Duration)
@@ -140,4 +148,83 @@ test "beyond the limit, a change of time succeeds and warns of the ticks that it
     if each(false, true) { Driver().set_time(start + 30) } else { _ = Driver().correct(start + 30) }
     expect Driver().now().lost_time and Driver().correct(start + 40).lesson == :lost_time
   }
+}
+
+// Each of these corrections rounds to a whole second, and many have a tick in the middle.
+test "frequent corrections over a slow bus don't bias the estimate" {
+  ppb = each(-40_000, 0, 15_000)
+  var chip = chip_at(start, ppb)
+  var latest = Correction { error: none, lesson: :started, drift_ppb: none }
+  chip.byte_time = 5ms
+  while chip.elapsed < 24h * 13 {
+    latest = correct_after(edit chip, 1h + 137ms)
+    expect latest.lesson is :started | :measuring | :learned
+  }
+
+  expect is_near(latest, ppb, 2000)
+}
+
+test "a change of minute on a slow bus doesn't make a true time implausible"
+    with Bus = Chip(199_000) {
+  Driver().set_time(start)
+  Bus.pass(900ms)
+  Bus.byte_time = 30ms
+  began = Bus.elapsed
+  _ = Driver().correct(start)
+  Bus.pass(began + 4_977_900ms - Bus.elapsed)
+  expect Driver().correct(start + 4977)
+    == Correction { error: 2, lesson: :measuring, drift_ppb: none }
+}
+
+test "a correction doesn't stop a perfect crystal's clock, however slow the bytes" {
+  var chip = measuring_chip(0)
+  if each(true, false) {
+    alarm = true_time(chip) + each(0, day)
+    with Bus = edit chip { Driver().set_alarm(alarm) }
+  }
+
+  chip.byte_time = each(90us, 5ms, 30ms, slowest_byte_time)
+  chip.pass(20ms * each(0..50))
+  reference = true_time(chip) + 5
+  with Bus = edit chip {
+    _ = Driver().correct(reference)
+    expect not Driver().now().lost_time
+  }
+}
+
+test "on the slowest bus, a setting makes its usual transfers and doesn't stop a healthy clock" {
+  var chip = started_chip(0)
+  has_alarm = each(true, false)
+  if has_alarm {
+    with Bus = edit chip { Driver().set_alarm(last_time) }
+  }
+
+  chip.byte_time = slowest_byte_time
+  transfers = chip.transfers
+  set_after(edit chip, 20ms * each(0..50), ahead: each(100, 5000))
+  expect chip.transfers - transfers == calls.set_time_measuring.with_alarm(has_alarm).count()
+  with Bus = edit chip { expect not Driver().now().lost_time }
+}
+
+test "on the slowest bus, each call makes the transfers that README.md gives"
+    with Bus = chip_at(march_first) {
+  var driver = Driver(), counts = List<Int>()
+  Bus.byte_time = slowest_byte_time
+  for step in 0..8 {
+    transfers = Bus.transfers
+    match step {
+      0 => driver.set_repeating_alarm(march_first + 10, each(Interval.seconds(2 * day), :months(1)))
+      1 | 2 | 3 => _ = driver.poll_alarm()
+      4 => driver.set_time(march_first + 60)
+      5 => _ = driver.correct(march_first + 120)
+      6 => _ = driver.now()
+      else => driver.cancel_alarm()
+    }
+
+    counts.push(Bus.transfers - transfers)
+    if step == 1 or step == 2 { expect Bus.sleep_until_woken() }
+  }
+
+  // The polls have nothing to do, fire, and arm the hardware for another day.
+  expect counts == [7, 4, 9, 7, 10, 11, 1, 3]
 }
