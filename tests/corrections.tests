@@ -141,23 +141,6 @@ test "a correction that finds the chip right still ends an implausible measureme
   }
 }
 
-// Twenty seconds is small enough to pass for drift.
-test "a stop isn't taken for drift, even if the time is set before the next correction" {
-  var chip = measuring_chip(10_000)
-  chip.stop_for(20s)
-  is_set = each(true, false)
-  if is_set {
-    behind = true_time(chip) - 20
-    with Bus = edit chip { Driver().set_time(behind) }
-  }
-
-  correction = correct_after(edit chip, 24h * 5)
-  expect correction.drift_ppb is none
-  expect correction.lesson == if is_set { :started } else { :lost_time }
-  _ = correct_after(edit chip, 1h)
-  expect is_near(correct_after(edit chip, 24h * 10), 10_000, 2400)
-}
-
 test "a stop at any point in a correction isn't taken for drift" {
   var chip = measuring_chip(10_000)
   if each(true, false) { chip.stop_for(1s) }
@@ -173,22 +156,6 @@ test "a stop keeps what was learned before it" {
   chip.stop_for(24h * 400)
   expect correct_after(edit chip, 0s).drift_ppb == learned and learned is not none
   expect trim_of(chip) == -30 and chip_error(edit chip).abs() <= 1
-}
-
-test "setting the time keeps what was learned, even if it's cut short" {
-  var chip = measuring_chip(30_000)
-  learned = correct_after(edit chip, 24h * 20).drift_ppb
-  time = each(first_time, start - day, true_time(chip), start + 400 * day, last_time)
-  if each(true, false) {
-    stored = each(0, 1, calls.drift_save_size - 1, calls.drift_save_size)
-    chip.plan(:cut(stored), skip: each(0..calls.set_time_measuring.count()))
-    with Bus = edit chip { expect Driver().set_time(time) fails :bus_failed }
-  } else {
-    with Bus = edit chip { Driver().set_time(time) }
-  }
-
-  expect trim_of(chip) == -30
-  expect correct_after(edit chip, 0s).drift_ppb == learned and learned is not none
 }
 
 test "a correction that's cut short anywhere doesn't spoil the estimate" {

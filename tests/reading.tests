@@ -1,3 +1,5 @@
+// `now`: the time that it returns, and its two warnings.
+
 import ../bus { Bus }
 import ../rtc { Driver, Reading }
 import ../simulator { Chip }
@@ -80,4 +82,16 @@ test "a failed transfer is reported" with Bus = Chip() {
 test "a bus that's stuck high or low isn't taken for a time" with Bus = Chip() {
   Bus.poke(registers.time, [each(u8(0), 0xff); 8])
   expect Driver().now() fails :garbled
+}
+
+test "the battery warning lasts until it's cleared" with Bus = chip_at(at("2027-01-06T12:00:00Z")) {
+  var driver = Driver()
+  Bus.lose_all_power()
+  driver.set_time(at("2027-02-01T00:00:00Z"))
+  expect Driver().now().battery_failed
+
+  Bus.stop_for(1s)
+  driver.clear_battery_warning()
+  reading = driver.now()
+  expect not reading.battery_failed and reading.lost_time
 }
