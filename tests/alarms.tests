@@ -1,3 +1,5 @@
+// One-off alarms.
+
 import ../bus { Bus }
 import ../rtc { Driver, Time }
 import ../simulator { Chip }

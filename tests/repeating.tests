@@ -1,3 +1,5 @@
+// Repeating alarms.
+
 import ../bus { Bus }
 import ../driver/calendar { first_time, last_time }
 import ../rtc { BadInterval, Driver, Interval, Time }
