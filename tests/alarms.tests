@@ -4,7 +4,7 @@ import ../bus { Bus }
 import ../rtc { Driver, Time }
 import ../simulator { Chip }
 import ./helpers/calls
-import ./helpers/chips { chip_at, day }
+import ./helpers/chips { chip_at, day, leave_half_set, start }
 import ./helpers/firings { Firing, next_firings, once_at }
 import ./helpers/registers
 
@@ -116,6 +116,21 @@ test "a time that's half set doesn't fire the alarm" with Bus = chip_at(new_year
   Bus.plan(:cut(3), skip: calls.set_time.with_alarm().position(:write_time))
   expect driver.set_time(new_years_eve - 9 * day + 300) fails :bus_failed
   expect driver.poll_alarm() fails :not_set
+}
+
+test "an alarm that's set on a half-set clock fails, but is kept until the time is set" {
+  var chip = Chip(), driver = Driver()
+  with Bus = edit chip { driver.set_time(start) }
+  leave_half_set(edit chip)
+  with Bus = edit chip {
+    expect driver.set_alarm(start + 600) fails :not_set
+    expect Bus.is_wake_line_on()
+
+    driver.set_time(start + 60)
+    expect not Bus.is_wake_line_on() and driver.poll_alarm() == :waiting(start + 600)
+    expect Bus.sleep_until_woken() and driver.poll_alarm() == :fired(start + 600)
+    expect driver.poll_alarm() == :idle
+  }
 }
 
 test "a correction that's cut short doesn't leave the product asleep"

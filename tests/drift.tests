@@ -1,12 +1,12 @@
 // What true corrections learn and trim away, through stops, failures and damage.
 
 import ../bus { Bus }
-import ../rtc { Correction, Driver }
+import ../rtc { Correction, Driver, Lesson, Reading }
 import ../simulator { Chip }
 import ./helpers/calls
 import ./helpers/chips {
-  chip_at, chip_error, correct_after, damage_estimate, day, is_near, measuring_chip, start, trim_of,
-  true_time,
+  at, chip_at, chip_error, correct_after, damage_estimate, day, is_near, leave_half_set,
+  measuring_chip, start, started_chip, trim_of, true_time,
 }
 import ./helpers/registers
 
@@ -97,4 +97,43 @@ test "a damaged estimate's trim goes with it, even if the clock has stopped" {
   damage_estimate(edit chip)
   chip.stop_for(1m)
   expect correct_after(edit chip, 0s).drift_ppb is none and trim_of(chip) == 0
+}
+
+// Returns a chip that's 50 ppm fast, just after the correction on day 30 has learned that.
+fn trimmed_chip() -> Chip {
+  var chip = started_chip(50_000)
+  correction = correct_after(edit chip, 24h * 30)
+  expect correction.lesson == :learned and correction.drift_ppb == 49_768
+  chip
+}
+
+test "a half-set clock is corrected like a stopped one, and keeps what was learned" {
+  var chip = trimmed_chip()
+  chip.pass(24h)
+  leave_half_set(edit chip)
+  expect correct_after(edit chip, 0s)
+    == Correction { error: none, lesson: :lost_time, drift_ppb: 49_768 }
+  reading = with Bus = edit chip { Driver().now() }
+  expect reading.time == true_time(chip) and not reading.lost_time and trim_of(chip) == -50
+  expect correct_after(edit chip, 0s)
+    == Correction { error: 0, lesson: :started, drift_ppb: 49_768 }
+}
+
+test "a battery that goes flat while the product is on leaves the measurement" {
+  var chip = trimmed_chip()
+  chip.drain_battery()
+  correction = correct_after(edit chip, 24h * 30)
+  expect correction.lesson == :learned and is_near(correction, 50_000, 1000)
+}
+
+test "a battery that goes flat while the product is off takes the trim and the drift" {
+  var chip = trimmed_chip()
+  chip.lose_all_power()
+  expect trim_of(chip) == 0
+  expect (with Bus = edit chip { Driver().now() })
+    == Reading { time: at("2000-01-01T00:00:00Z"), battery_failed: true, lost_time: true }
+  for lesson in [Lesson.lost_time, :started] {
+    correction = correct_after(edit chip, 0s)
+    expect correction.lesson == lesson and correction.drift_ppb is none
+  }
 }

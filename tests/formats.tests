@@ -5,8 +5,10 @@ import ../driver/calendar { to_digits }
 import ../rtc { Driver, Time }
 import ../simulator { Chip }
 import ./helpers/calls
-import ./helpers/chips { chip_at, day, is_near, march_first, start }
-import ./helpers/firings { Firing, next_firings, next_firings_by, once_at, repeats_every }
+import ./helpers/chips { at, chip_at, day, is_near, march_first, start }
+import ./helpers/firings {
+  Firing, next_firings, next_firings_by, once_at, repeats_at, repeats_every,
+}
 import ./helpers/registers
 
 // Returns a chip that's 20 ppm fast, as a format 1 driver left it. That learned the drift from
@@ -107,6 +109,29 @@ test "a repeating alarm in format 2 or 3 goes on" {
   chip.poke(registers.interval_slot_1, [0x84, 3, 0, 0])
   if fired > 0 { chip.poke(registers.interval_slot_2, [0x84, 3, 0, 0]) }
   expect next_firings(edit chip, 5) == repeats_every(next, 900, 5)
+}
+
+fn bytes_at(chip: Chip, first: u8, size: Size) -> List<u8> {
+  List.filled_by(size, i => chip.peek(u8(first + i)))
+}
+
+test "a monthly alarm is saved and moved on in format 3's bytes" {
+  var chip = Chip(), driver = Driver()
+  dates = ["01-31", "02-28", "03-31"].map(date => at("2027-{date}T06:00:00Z"))
+  with Bus = edit chip {
+    driver.set_time(start)
+    driver.set_repeating_alarm(dates[0], :months(1))
+  }
+
+  expect bytes_at(chip, registers.alarm_first_half, 10)
+    == [0, 0, 0, 0, 0, 0xe0, 0xcd, 0x5e, 0x6b, 3]
+  expect bytes_at(chip, registers.interval_slot_1, 8) == [0x1f, 1, 0, 0x80, 0, 0, 0, 0]
+
+  expect next_firings_by(edit chip, edit driver, 1) == repeats_at(dates[..1])
+  expect bytes_at(chip, registers.alarm_first_half, 10)
+    == [0xe0, 0xb7, 0x83, 0x6b, 5, 0xe0, 0xcd, 0x5e, 0x6b, 3]
+  expect bytes_at(chip, registers.interval_slot_1, 8) == [0x1f, 1, 0, 0x80, 0x1f, 1, 0, 0x80]
+  expect next_firings(edit chip, 2) == repeats_at(dates[1..])
 }
 
 // Saves the alarm's time, or 0 for none, as a format 1 driver does.

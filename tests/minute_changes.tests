@@ -5,7 +5,7 @@ import ../driver/calendar { first_time }
 import ../rtc { Correction, Driver, Time }
 import ../simulator { Chip }
 import ./helpers/calls
-import ./helpers/chips { chip_at, start, started_chip, true_time }
+import ./helpers/chips { at, chip_at, start, started_chip, true_time }
 
 test "a pause between a correction's two reads neither counts as drift nor leaves the clock slow" {
   var chip = started_chip(0)
@@ -15,6 +15,16 @@ test "a pause between a correction's two reads neither counts as drift nor leave
     == Correction { error: 0, lesson: :learned, drift_ppb: 0 }
   reading = with Bus = edit chip { Driver().now() }
   expect reading.time == true_time(chip) and not reading.lost_time
+}
+
+test "the longest pause does no harm when the year changes too" with Bus = Chip() {
+  for _ in 0..2 { _ = Driver().correct(at("2027-12-26T23:59:59Z")) }
+  Bus.pass(24h * 5 + 1s - 300us - Bus.elapsed)
+  Bus.plan(:delay(57s), skip: calls.second_read)
+  expect Driver().correct(at("2027-12-31T23:59:59Z"))
+    == Correction { error: 0, lesson: :learned, drift_ppb: 0 }
+  reading = Driver().now()
+  expect reading.time == at("2028-01-01T00:00:57Z") and not reading.lost_time
 }
 
 type ByteMicros = Int where 1 <= it <= 30_000

@@ -5,7 +5,7 @@ import ../driver/calendar { first_time, last_time }
 import ../rtc { BadInterval, Driver, Interval, Time }
 import ../simulator { Chip }
 import ./helpers/calls
-import ./helpers/chips { at, chip_at, day, march_first }
+import ./helpers/chips { at, chip_at, day, leave_half_set, march_first, start }
 import ./helpers/firings { next_firings_by, once_at, plain_occurrence, repeats_at }
 import ./helpers/registers
 
@@ -183,6 +183,23 @@ test "a half-set clock keeps the product awake, and then the schedule goes on"
   expect Bus.is_wake_line_on()
   driver.set_time(today("00:31"))
   expect driver.poll_alarm() == :fired_repeating(today("00:30"), 1)
+}
+
+test "a cancel lets a product with a half-set clock sleep" {
+  var chip = Chip(), driver = Driver()
+  with Bus = edit chip {
+    driver.set_time(start)
+    driver.set_repeating_alarm(start + 900, :seconds(900))
+  }
+
+  leave_half_set(edit chip, has_alarm: true)
+  with Bus = edit chip {
+    expect Bus.is_wake_line_on()
+    driver.cancel_alarm()
+    expect not Bus.is_wake_line_on() and driver.poll_alarm() == :idle
+    expect driver.now() fails :not_set
+    expect not Bus.sleep_until_woken()
+  }
 }
 
 test "an interval that makes no sense is reported, and can be replaced" with Bus = logger_chip() {

@@ -102,6 +102,21 @@ test "a correction's transfers depend on the clock's condition, and an alarm add
   expect bus.take_sequence() == expected.with_alarm(has_alarm)
 }
 
+test "a change of minute during a correction's first read adds one transfer" {
+  (condition, has_alarm, count) = each(
+    (Condition.healthy, false, 10),
+    (Condition.healthy, true, 12),
+    (Condition.stopped, false, 11),
+    (Condition.stopped, true, 13),
+  )
+  var bus = Recorder { chip: five_days_in(condition, has_alarm) }
+  bus.chip.pass(59s)
+  bus.chip.pass(bus.chip.until_tick() - bus.chip.byte_time * 4)
+  reference = true_time(bus.chip)
+  with Bus = edit bus { _ = Driver().correct(reference) }
+  expect bus.transfers.size == count and bus.transfers[calls.second_read] == :read_clock
+}
+
 test "a one-off alarm's calls make their transfers in order"
     with Bus = Recorder { chip: chip_at(start) } {
   var driver = Driver()
