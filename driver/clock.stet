@@ -69,30 +69,32 @@ pub fn read_clock_at_start() -> Reading {
   first = read_registers<8>(time_register)
   if decode(first) is some(reading) { return reading }
 
-  second = read_registers<8>(time_register)
-  if decode(second) is some(later) { return mend(first, later.time, minutes: 1) }
-
-  third = read_registers<8>(time_register)
-  if decode(third) is some(later) { return mend(first, later.time, minutes: 2) }
-  fail Problem.unsteady
-}
-
-// A torn frame still has the right second and status. The rest comes from a later time, before
-// which the minute changed this often.
-fn mend(torn: Frame, later: Time, minutes: u8) -> Reading {
-  claim if succeeds { result.lost_time == (torn[7] % 2 == 1) }
-  claim every instants: [Time; 7] {
-    if was_read_at(torn, instants) and instants[0] / 60 + minutes <= later / 60 {
-      succeeds and result.time == (later / 60 - minutes) * 60 + instants[0] % 60
+  // Each attempt that's torn saw one change of minute.
+  for torn_attempts in 1..max_attempts {
+    if decode(read_registers<8>(time_register)) is some(later) {
+      return rebuild_torn_reading(first, later.time, minute_changes: torn_attempts)
     }
   }
 
-  claim if succeeds and minutes > 0 { result.time < later }
+  fail Problem.unsteady
+}
+
+// Returns what a torn frame would have said. It still has the right second and status. The rest
+// comes from a later time, less the changes of minute since the frame began.
+fn rebuild_torn_reading(torn: Frame, later: Time, minute_changes: Size) -> Reading {
+  claim if succeeds { result.lost_time == (torn[7] % 2 == 1) }
+  claim every instants: [Time; 7] {
+    if was_read_at(torn, instants) and instants[0] / 60 + minute_changes <= later / 60 {
+      succeeds and result.time == (later / 60 - minute_changes) * 60 + instants[0] % 60
+    }
+  }
+
+  claim if succeeds and minute_changes > 0 { result.time < later }
 
   second = from_bcd(torn[0]) else fail Problem.garbled
   if second > 59 { fail Problem.garbled }
 
-  time = Time.of((later / 60 - minutes) * 60 + second) else fail Problem.garbled
+  time = Time.of((later / 60 - minute_changes) * 60 + second) else fail Problem.garbled
   with_warnings(time, torn[7])
 }
 
