@@ -8,9 +8,9 @@
 import ./alarms { Alarm }
 import ./calendar { Time, last_time }
 import ./clock { clear_stopped_flag, hold, read_clock_at_start, release }
-import ./drift { DriftPpb, Estimate, Gain, Knowledge, Lesson, Run, Weight, learn, trim_for }
-import ./records { Record }
-import ./transfers { Problem, drift_record, trim_register, write_registers }
+import ./drift { Estimate, Knowledge, Lesson, Run, learn, trim_for }
+import ./saved_drift { decode, encode, save }
+import ./transfers { Problem, trim_register, write_registers }
 
 pub data Correction {
   // How many seconds fast the chip was. It's none if the chip had stopped.
@@ -38,7 +38,7 @@ pub fn set_time(time: Time, alarm: Alarm) {
   // The estimate is kept.
   claim before save(record, value) { decode(value).estimate == decode(record.value()).estimate }
 
-  record = Record<13>.load(drift_record)
+  record = saved_drift.load()
   known = decode(record.value())
   status = clock.read_status()
   suspended = alarm.suspend()
@@ -88,7 +88,7 @@ pub fn correct(reference: Time, alarm: Alarm) -> Correction {
   // The time comes first, since that's when the reference was right.
   reading = some(read_clock_at_start()) catch :not_set { none }
   chip_time = if reading is some(now) and not now.lost_time { now.time } else { none }
-  record = Record<13>.load(drift_record)
+  record = saved_drift.load()
   (known, lesson) = learn(decode(record.value()), chip_time, reference)
   error = chip_time.map(time => time - reference)
 
@@ -124,73 +124,4 @@ fn finish_change(time: Time, suspended: Time?) {
   clock.write_time(time)
   release()
   alarms.resume(suspended, time)
-}
-
-// The claims above name this function, since they can't read a generic method's arguments.
-fn save(take record: Record<13>, value: [u8; 13]) { record.save(value) }
-
-// The record has the estimate's ppb and weight, and then the run's start and gain. A weight or a
-// start of 0 stands for none.
-//
-// The gain has a signed byte, which was all that earlier versions needed. The 256s that don't fit
-// there are a signed carry of 5 bits, above the weight's 25, where those versions left 0. (The
-// record's tag won't do, since some of them kept whatever was in it.)
-const carry_unit = 1 << 25
-
-fn encode(known: Knowledge) -> [u8; 13] {
-  claim decode(result) == known
-
-  var bytes = [u8(0); 13]
-  var weight = 0, carry = 0
-  if known.estimate is some(estimate) {
-    bytes.store_le32(0, u32.wrap(estimate.ppb))
-    weight = estimate.weight
-  }
-
-  if known.run is some(run) {
-    bytes.store_le32(8, u32(run.since))
-    bytes[12] = u8.wrap(run.gained)
-    carry = (run.gained + 128).floor_div(256).floor_mod(32)
-  }
-
-  bytes.store_le32(4, u32(carry * carry_unit + weight))
-  bytes
-}
-
-// A part that's out of range counts as none too. It can be learned again, whereas refusing it would
-// leave no way to set the clock.
-pub fn decode(bytes: [u8; 13]) -> Knowledge {
-  estimate = decode_estimate(bytes)
-  run = decode_run(bytes)
-
-  // A run can't be used without the estimate that set its trim.
-  is_blank = bytes.load_le32(0) == 0 and bytes.load_le32(4) % carry_unit == 0
-  if estimate is none and not is_blank { return Knowledge {} }
-
-  // A carry that's no part of a run is damage to the weight.
-  if run is none and bytes.load_le32(4) >= carry_unit { return Knowledge {} }
-  Knowledge { estimate, run }
-}
-
-fn decode_estimate(bytes: [u8; 13]) -> Estimate? {
-  Estimate {
-    ppb: try DriftPpb.of(i32.wrap(bytes.load_le32(0))),
-    weight: try Weight.of(bytes.load_le32(4) % carry_unit),
-  }
-}
-
-fn decode_run(bytes: [u8; 13]) -> Run? {
-  carry = Int(bytes.load_le32(4)) / carry_unit
-  if carry >= 32 { return none }
-
-  signed_carry = if carry < 16 { carry } else { carry - 32 }
-  Run {
-    since: try Time.of(bytes.load_le32(8)),
-    gained: try Gain.of(signed_carry * 256 + i8.wrap(bytes[12])),
-  }
-}
-
-// Whatever the memory holds, a run is only read from a record that the driver could have written.
-pub proof fn only_a_sound_record_has_a_run(bytes: [u8; 13]) {
-  claim if decode(bytes).run is not none { encode(decode(bytes)) == bytes }
 }

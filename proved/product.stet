@@ -11,6 +11,7 @@ import ../driver/clock
 import ../driver/corrections
 import ../driver/drift { Knowledge, Run, learn, trim_for }
 import ../driver/records { Record }
+import ../driver/saved_drift
 import ../driver/schedules { BadInterval, Schedule, repeating }
 import ../driver/transfers
 import ../rtc { AlarmState, Correction, Driver, Interval, Reading, Time }
@@ -143,7 +144,7 @@ pub spec fn Product.saved_drift(self) -> Knowledge { knowledge_in(drift_in(@chip
 spec fn knowledge_in(bytes: [u8; 13]) -> Knowledge {
   opaque
 
-  corrections.decode(bytes)
+  saved_drift.decode(bytes)
 }
 
 pub spec fn Product.is_measuring(self) -> Bool {

@@ -1,7 +1,7 @@
 const since: Time = 1_800_000_000
 const estimate = Estimate { ppb: -19_675, weight: 365 * 86_400 }
 
-// The record as it was before a gain could be more than a byte.
+// The record as formats 1 and 2 have it, with a gain of one byte.
 fn earlier_bytes(known: Estimate?, gained: i8) -> [u8; 13] {
   var bytes = [u8(0); 13]
   bytes.store_le32(0, u32.wrap(known?.ppb else 0))
@@ -19,7 +19,7 @@ test "every gain is read back, with or without an estimate" {
   }
 }
 
-test "a record that an earlier version could have saved has the same bytes and meaning" {
+test "a record in format 1 or 2 has the same bytes and meaning" {
   known = each(none, some(estimate))
   for gained in -128..=127 {
     knowledge = Knowledge { estimate: known, run: Run { since, gained } }
