@@ -13,7 +13,7 @@ import ./saved_drift { decode, encode, save }
 import ./transfers { Problem, trim_register, write_registers }
 
 pub data Correction {
-  // How many seconds fast the chip was. It's none if the chip had stopped.
+  // How many seconds fast the chip was. It's none if the chip had stopped, or was half set.
   error: Int?,
 
   lesson: Lesson,
@@ -86,34 +86,73 @@ pub fn correct(reference: Time, alarm: Alarm) -> Correction {
   }
 
   // The time comes first, since that's when the reference was right.
-  reading = some(read_clock_at_start()) catch :not_set { none }
-  chip_time = if reading is some(now) and not now.lost_time { now.time } else { none }
+  found = read_condition()
   record = saved_drift.load()
-  (known, lesson) = learn(decode(record.value()), chip_time, reference)
-  error = chip_time.map(time => time - reference)
+  (known, lesson) = learn(decode(record.value()), found.trusted_time(), reference)
+  error = found.trusted_time().map(time => time - reference)
 
   if error != 0 or lesson is not :measuring {
     suspended = alarm.suspend()
     hold()
 
-    // The flag is only cleared once it's been seen, so that a stop during this call isn't hidden.
-    if chip_time is none { clear_stopped_flag() }
+    // The stopped flag is only cleared if the clock was found stopped or half set, so that a stop
+    // during this call isn't hidden.
+    match found {
+      // The trim is written inside the hold, so that a new estimate never runs on the old trim.
+      :running(first_read) => {
+        time = add_ticks_since(first_read, reference)
+        save(record, encode(known))
+        write_trim(known.estimate)
+        finish_change(time, suspended)
+      }
 
-    // Ticks since the first read are kept, or the clock would be left slow by that much.
-    ticks = if reading is some(earlier) { clock.read_held_time() - earlier.time } else { 0 }
-    if ticks < 0 { fail Problem.garbled }
-    time = min(reference + ticks, last_time)  // The chip itself stops there.
-    save(record, encode(known))
+      // A stop teaches nothing, but if the saved estimate was damaged, it's dropped here and its
+      // trim has to go too. That would be the hold's seventh transfer, so it comes afterward. It
+      // can wait, since no run starts until the next correction, which also writes the trim.
+      :stopped(first_read) => {
+        clear_stopped_flag()
+        time = add_ticks_since(first_read, reference)
+        save(record, encode(known))
+        finish_change(time, suspended)
+        write_trim(known.estimate)
+      }
 
-    // A stopped clock's hold has already cleared the flag and read the time. Its estimate hasn't
-    // changed, so its trim can wait.
-    has_stopped = reading is some(found) and found.lost_time
-    if not has_stopped { write_trim(known.estimate) }
-    finish_change(time, suspended)
-    if has_stopped { write_trim(known.estimate) }
+      // The clock has been standing, so there are no ticks to add. The change that was cut short
+      // may have saved an estimate, and not the trim that goes with it.
+      :half_set => {
+        clear_stopped_flag()
+        save(record, encode(known))
+        write_trim(known.estimate)
+        finish_change(reference, suspended)
+      }
+    }
   }
 
   Correction { error, lesson, drift_ppb: known.estimate?.ppb }
+}
+
+// How a correction finds the clock, with the time that it showed at the first read.
+type Condition =
+  | running(Time)  // It hasn't stopped since it was last set.
+  | stopped(Time)  // It has, though it may be ticking again. A new chip counts as stopped.
+  | half_set       // A change was cut short, so it's still held, and shows no time.
+
+fn read_condition() -> Condition {
+  reading = read_clock_at_start() catch :not_set { return :half_set }
+  if reading.lost_time { :stopped(reading.time) } else { :running(reading.time) }
+}
+
+// The time that an error can be measured from.
+fn Condition.trusted_time(self) -> Time? {
+  if self is :running(time) { time } else { none }
+}
+
+// Returns the reference plus the ticks since the first read, without which the clock would be left
+// slow. Only call this during a hold.
+fn add_ticks_since(first_read: Time, reference: Time) -> Time {
+  ticks = clock.read_held_time() - first_read
+  if ticks < 0 { fail Problem.garbled }
+  min(reference + ticks, last_time)  // The chip itself stops there.
 }
 
 fn write_trim(estimate: Estimate?) {
