@@ -2,9 +2,9 @@
 ## The memory
 | Registers | Contents | Code |
 |-|-|-|
-| 16 to 25 | The alarm record | driver/alarms.stet |
+| 16 to 25 | The alarm record | driver/saved_alarm.stet |
 | 26 to 53 | The drift record | driver/saved_drift.stet |
-| 54 to 57, and 58 to 61 | Slots 1 and 2, for a repeating alarm's interval | driver/alarms.stet |
+| 54 to 57, and 58 to 61 | Slots 1 and 2, for a repeating alarm's interval | driver/saved_alarm.stet |
 
 A record has two *halves*, each a value and then a *mark* (driver/records.stet). The marks' lowest
 bits say which half is current. The rest of a mark is its *tag*.

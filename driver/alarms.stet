@@ -1,9 +1,9 @@
 // Reaches a distant alarm with hardware that only compares the time of day, and only rings once.
 //
-// The alarm's date is kept in the chip's memory, so it outlives the program. The hardware is armed
-// for the alarm's time of day, and again after each ring, until the date comes. A ring is only a
-// reason to look: the time alone decides whether the alarm fires. A repeating alarm is kept as its
-// next occurrence and its interval, and the poll that fires it moves it on.
+// The alarm's date is kept in the chip's memory (saved_alarm.stet), so it outlives the program. The
+// hardware is armed for the alarm's time of day, and again after each ring, until the date comes. A
+// ring is only a reason to look: the time alone decides whether the alarm fires. The poll that
+// fires a repeating alarm moves it on.
 //
 // The wake line is forced on before a new alarm is saved, and is already on when one is due. It's
 // only let go once the hardware is armed or there's no alarm. So wherever a call is cut short, the
@@ -11,14 +11,11 @@
 //
 // Several helpers are only `pub` so that the proofs in proved/ can open them.
 
-import ../bus { Bus }
-import ./calendar { DayOfMonth, Time, to_digits }
+import ./calendar { Time, to_digits }
 import ./clock { read_clock }
-import ./records { Record }
-import ./schedules { Months, Repeat, Schedule, Seconds }
-import ./transfers {
-  Problem, alarm_record, interval_slots, read_registers, wake_register, write_registers,
-}
+import ./saved_alarm { erase, load, next_time, read_schedule, save }
+import ./schedules { Schedule }
+import ./transfers { read_registers, wake_register, write_registers }
 
 pub type AlarmState =
   | idle           // There's no alarm.
@@ -144,7 +141,7 @@ pub fn Alarm.poll(edit self) -> AlarmState {
 // it's armed with the wake line forced on, and returned for `resume`. One that makes no sense is
 // left for a poll to report, so that the time can still be set.
 pub fn Alarm.suspend(self) -> Time? {
-  stored = Time.of(load().value().load_le32(0))
+  stored = next_time(load()) catch :garbled { none }
 
   // A restart would swap an unreported alarm for the stored one, so wake for the earlier of them.
   unreported = @unreported_repeating()?.next
@@ -162,79 +159,6 @@ pub fn Alarm.suspend(self) -> Time? {
 // jumped over, so for one that's due, the wake line stays on.
 pub fn resume(suspended: Time?, time: Time) {
   if suspended is some(at) and time < at { release_wake_line() }
-}
-
-// The record holds the time of the next occurrence, or 0 if there's no alarm. A repeating alarm
-// also has an interval, in one of two slots, and the record's tag says which. Each save of one
-// changes the tag, so an alarm whose tags are equal is a one-off, whatever they are.
-pub fn load() -> Record<4> { Record<4>.load(alarm_record) }
-
-const first_slot = 1
-const second_slot = 2
-
-pub fn slot_address(tag: u8) -> u8 {
-  if tag == first_slot { interval_slots } else { interval_slots + 4 }
-}
-
-// The interval goes in the spare slot, so the record's last byte switches to the whole new
-// schedule.
-pub fn save(take record: Record<4>, schedule: Schedule) {
-  tag: u8 = if not schedule.repeats() {
-    0
-  } else if record.tag() == first_slot {
-    second_slot
-  } else {
-    first_slot
-  }
-
-  if schedule.repeats() {
-    write_registers(slot_address(tag), encode(schedule.repeat).le_bytes())
-  }
-
-  record.save(u32(schedule.next).le_bytes(), tag)
-}
-
-pub fn erase(take record: Record<4>) {
-  claim if succeeds { last Bus.write(_, slot) returned :done and slot.le32(0) == 0 }
-
-  // An earlier version takes the second slot if the tags differ, so after a rollback it could find
-  // its own alarm there, and fire it again.
-  tag = if record.has_equal_tags() { record.tag() } else { 0 }
-  record.save([0; 4], tag)
-}
-
-pub fn read_schedule(record: Record<4>) -> Schedule? {
-  seconds = record.value().load_le32(0)
-  if seconds == 0 { return none }
-
-  next = Time.of(seconds) else fail Problem.garbled
-  has_interval = record.tag() == first_slot or record.tag() == second_slot
-  if not has_interval or record.has_equal_tags() { return Schedule { next } }
-
-  interval = read_registers<4>(slot_address(record.tag())).load_le32(0)
-  Schedule { next, repeat: decode(interval) else fail Problem.garbled }
-}
-
-// A slot holds a number of seconds, or else this plus 256 times the months plus the day. It's 0 in
-// a chip that has never had a repeating alarm.
-const in_months = 0x8000_0000
-
-fn encode(repeat: Repeat) -> u32 {
-  claim decode(result) == repeat
-
-  match repeat {
-    :never_again => 0
-    :seconds(count) => u32(count)
-    :months(count, day) => u32(in_months + count * 256 + day)
-  }
-}
-
-pub fn decode(interval: u32) -> Repeat? {
-  claim (result == :never_again) == (interval == 0)
-
-  if interval == 0 { return :never_again }
-  if interval < in_months { return :seconds(try Seconds.of(interval)) }
-  :months(try Months.of((interval - in_months) / 256), try DayOfMonth.of(interval % 256))
 }
 
 // The wake register, the alarm time and the alarm state.

@@ -5,6 +5,7 @@ import ../bus { Bus }
 import ../driver/alarms { Alarm }
 import ../driver/clock
 import ../driver/records { Record }
+import ../driver/saved_alarm
 import ../driver/schedules { Schedule }
 import ../driver/transfers
 import ../rtc { AlarmState, Driver, Time }
@@ -12,7 +13,10 @@ import ./datasheet { AnyChip }
 import ./layout { Memory, alarm_in, drift_in, interval_in }
 
 pub spec fn schedule_in(memory: Memory) -> Schedule? {
-  Schedule { next: try Time.of(alarm_in(memory)), repeat: try alarms.decode(interval_in(memory)) }
+  Schedule {
+    next: try Time.of(alarm_in(memory)),
+    repeat: try saved_alarm.decode(interval_in(memory)),
+  }
 }
 
 // The occurrences that have yet to fire.
@@ -68,12 +72,12 @@ pub fn poll(edit chip: AnyChip, edit driver: Driver) -> AlarmState {
     unfold Alarm.unreported_repeating
     unfold alarms.release_wake_line
     unfold alarms.arm
-    unfold alarms.save
-    unfold alarms.load
-    unfold alarms.erase
-    unfold alarms.read_schedule
+    unfold saved_alarm.save
+    unfold saved_alarm.load
+    unfold saved_alarm.erase
+    unfold saved_alarm.read_schedule
+    unfold saved_alarm.address_of
     unfold alarms.turn_off
-    unfold alarms.slot_address
     unfold clock.read_clock
     unfold Record.load
     unfold Record.tag

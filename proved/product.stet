@@ -11,6 +11,7 @@ import ../driver/clock
 import ../driver/corrections
 import ../driver/drift { Knowledge, Run, learn, trim_for }
 import ../driver/records { Record }
+import ../driver/saved_alarm
 import ../driver/saved_drift
 import ../driver/schedules { BadInterval, Schedule, repeating }
 import ../driver/transfers
@@ -31,7 +32,7 @@ pub unique type Product {
 }
   claim @chip.state.has_real_date or @chip.state.is_held
   claim @saved_alarm() == no_alarm or first_time <= @saved_alarm() <= last_time
-  claim @saved_alarm() == no_alarm or alarms.decode(@saved_interval()) is not none
+  claim @saved_alarm() == no_alarm or saved_alarm.decode(@saved_interval()) is not none
 
   // An alarm always has the wake line on, or the hardware armed to turn it on in time. So does the
   // one that a restart would leave.
@@ -225,8 +226,8 @@ pub fn Product.set_alarm(edit self, at: Time) {
     unfold alarms.force_wake_line
     unfold alarms.release_wake_line
     unfold alarms.arm
-    unfold alarms.save
-    unfold alarms.load
+    unfold saved_alarm.save
+    unfold saved_alarm.load
     unfold Alarm.set
     unfold clock.read_clock
     unfold Record.load
@@ -263,8 +264,8 @@ pub fn Product.set_repeating_alarm(edit self, first: Time, interval: Interval) {
     unfold alarms.force_wake_line
     unfold alarms.release_wake_line
     unfold alarms.arm
-    unfold alarms.save
-    unfold alarms.load
+    unfold saved_alarm.save
+    unfold saved_alarm.load
     unfold Alarm.set
     unfold clock.read_clock
     unfold Record.load
@@ -278,7 +279,7 @@ pub fn Product.set_repeating_alarm(edit self, first: Time, interval: Interval) {
 
   // With these, the search needn't find the new schedule in the memory again for each claim.
   prove @saved_alarm() == first and @driver.unreported_alarm() is none
-  prove alarms.decode(@saved_interval()) == repeating(first, interval).repeat
+  prove saved_alarm.decode(@saved_interval()) == repeating(first, interval).repeat
   @follows_failed_poll = proof_only(false)
 }
 
@@ -334,7 +335,13 @@ pub fn Product.poll_alarm(edit self) -> AlarmState {
     or (fails and (alarm <= @chip.state.time or not (old self).is_alarm_saved()))
 
   claim if succeeds and result is :waiting(at) { lets_sleep(@chip.state, at, old @chip.state.time) }
-  claim never fails :garbled by { cases schedule is some(pending) and pending.repeats() }
+
+  // The split by cases serves all of this function's claims, whose search is too long without it.
+  claim never fails :garbled by {
+    cases schedule is some(pending) and pending.repeats()
+    cases (old self).is_alarm_saved()
+  }
+
   claim if fails :not_set { old @chip.state.is_held }
 
   // These calls are too large for a proof to open them unless it's asked to.
@@ -344,15 +351,15 @@ pub fn Product.poll_alarm(edit self) -> AlarmState {
     unfold Alarm.poll
     unfold alarms.release_wake_line
     unfold alarms.arm
-    unfold alarms.save
-    unfold alarms.load
-    unfold alarms.erase
-    unfold alarms.read_schedule
+    unfold saved_alarm.save
+    unfold saved_alarm.load
+    unfold saved_alarm.erase
+    unfold saved_alarm.read_schedule
+    unfold saved_alarm.address_of
     unfold alarms.turn_off
     unfold Record.tag
     unfold Alarm.pending
     unfold Alarm.unreported_repeating
-    unfold alarms.slot_address
     unfold clock.read_clock
     unfold Record.load
     unfold Record.value

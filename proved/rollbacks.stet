@@ -1,7 +1,7 @@
 // A driver from before repeating alarms takes a turn on the chip, whatever that held before.
 
 import ../bus { Bus }
-import ../driver/alarms
+import ../driver/saved_alarm
 import ../driver/schedules { Schedule }
 import ../rtc { Time }
 
@@ -11,7 +11,7 @@ pub fn read_after_upgrade(edit chip: Registers, at: Time) -> Schedule? {
   claim succeeds and result == Schedule { next: at }
 
   chip.save_as_earlier(at)
-  with Bus = edit chip { alarms.read_schedule(alarms.load()) }
+  with Bus = edit chip { saved_alarm.read_schedule(saved_alarm.load()) }
 }
 
 // This driver takes that alarm away, as it does to fire it. Returns what an earlier one then finds.
@@ -20,7 +20,7 @@ pub fn read_after_second_rollback(edit chip: Registers, at: Time) -> u32 {
   claim succeeds and result == 0
 
   chip.save_as_earlier(at)
-  with Bus = edit chip { alarms.erase(alarms.load()) }
+  with Bus = edit chip { saved_alarm.erase(saved_alarm.load()) }
   chip.bytes.load_le32(if chip.bytes[20] == chip.bytes[25] { 16 } else { 21 })
 }
 
