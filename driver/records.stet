@@ -1,18 +1,17 @@
 // Keeps a small value in the chip's memory, so that a write that's cut short leaves the old one.
 //
-// A record has two slots, each a value and then a mark. The first slot is current while the
-// marks' lowest bits are equal, and otherwise the second is. A save writes the spare slot in one
+// A record has two halves, each a value and then a mark. The first half is current while the
+// marks' lowest bits are equal, and otherwise the second is. A save writes the spare half in one
 // transfer, whose last byte is the mark that makes it current. A new chip's record is all zeros.
 //
-// The rest of a mark is a tag, which is saved along with the value. Earlier versions had no tags.
-// They compared whole marks, and a save copied the other slot's tag.
+// The rest of a mark is a tag, which is saved along with the value.
 
 import ./transfers { read_registers, write_registers }
 
 pub type Address = u8 where 16 <= it < 64
 pub type Tag = u8 where it < 128
 
-// It's unique because a second save would write over the current slot.
+// It's unique because a second save would write over the current half.
 pub unique type Record<size> { address: Address, memory: [u8; 2 * size + 2] } where size <= 23
 
 pub fn Record.load<size>(address: Address) -> Record<size> {
@@ -25,12 +24,12 @@ pub fn Record.value<size>(self) -> [u8; size] { current_value<size>(@memory) }
 
 pub fn Record.tag<size>(self) -> Tag { current_tag<size>(@memory) }
 
-// This is always true after an earlier version's save.
+// This is always true after a format 1 driver's save. See FORMATS.md.
 pub fn Record.has_equal_tags<size>(self) -> Bool { @memory[size] / 2 == @memory[2 * size + 1] / 2 }
 
 pub fn Record.save<size>(take self, value: [u8; size], tag: Tag = 0) {
-  (offset, slot) = plan_save<size>(@memory, value, tag)
-  write_registers(@address + u8(offset), slot)
+  (offset, half) = plan_save<size>(@memory, value, tag)
+  write_registers(@address + u8(offset), half)
 }
 
 fn is_first_current<size>(memory: [u8; 2 * size + 2]) -> Bool {
@@ -55,7 +54,7 @@ fn current_value<size>(memory: [u8; 2 * size + 2]) -> [u8; size] {
   value
 }
 
-// Returns where the spare slot starts, and what to write there.
+// Returns where the spare half starts, and what to write there.
 fn plan_save<size>(
   memory: [u8; 2 * size + 2],
   value: [u8; size],
@@ -74,9 +73,9 @@ fn plan_save<size>(
     (0, memory[2 * size + 1] % 2)
   }
 
-  var slot = [tag * 2 + bit; size + 1]
-  slot[..size].copy_from(value)
-  (offset, slot)
+  var half = [tag * 2 + bit; size + 1]
+  half[..size].copy_from(value)
+  (offset, half)
 }
 
 // This is only here for its claim. It returns what a record holds once a save has stored its first
@@ -95,7 +94,7 @@ pub fn value_after_save<size>(
       (current_value<size>(old memory), current_tag<size>(old memory))
     }
 
-  (offset, slot) = plan_save<size>(memory, value, tag)
-  memory[offset..offset + stored].copy_from(slot[..stored])
+  (offset, half) = plan_save<size>(memory, value, tag)
+  memory[offset..offset + stored].copy_from(half[..stored])
   (current_value<size>(memory), current_tag<size>(memory))
 }

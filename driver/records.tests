@@ -23,8 +23,8 @@ test "a record holds the last value and tag that were written in full" (saves: L
   }
 }
 
-// After a save, an earlier version's marks were equal or differed in their lowest bit.
-test "a record that an earlier version saved has the same value" (mark: u8) with Bus = Chip() {
+// After a save, a format 1 driver's marks were equal or differed in their lowest bit.
+test "a record in format 1 has the same value" (mark: u8) with Bus = Chip() {
   Bus.poke(20, [1, 1, 1, mark, 2, 2, 2, mark])
   expect Record<3>.load(20).value() == [1, 1, 1]
   Bus.poke(27, [mark ^ 1])

@@ -14,7 +14,7 @@ pub spec fn alarm_in(memory: Memory) -> Int {
 }
 
 // The interval that the alarm's tag points to, or 0 for a one-off alarm. A tag that's the same as
-// the other slot's was only copied from there.
+// the other half's was only copied from there.
 pub spec fn interval_in(memory: Memory) -> u32 {
   opaque
 
@@ -31,7 +31,7 @@ pub spec fn drift_in(m: Memory) -> [u8; 13] {
   }
 }
 
-// Whether a record with these marks has its value in its first slot.
+// Whether a record with these marks has its value in its first half.
 spec fn is_first(first_mark: u8, second_mark: u8) -> Bool { first_mark % 2 == second_mark % 2 }
 
 spec fn tag_in(memory: Memory) -> Int {
@@ -74,7 +74,8 @@ pub spec fn reads_memory(memory: Memory, first: u8, bytes: [u8]) -> Bool {
   }
 }
 
-// This only describes a write to a spare slot, whose mark would make it current.
+// This only describes a write to a record's spare half, whose mark would make it current, or to an
+// interval's spare slot.
 pub spec fn writes_memory(
   before: Memory,
   after: Memory,

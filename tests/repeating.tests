@@ -306,7 +306,7 @@ test "a failed poll doesn't lose the calendar's last occurrence" with Bus = chip
 test "a replacement that's cut short anywhere leaves one whole schedule" {
   var chip = logger_chip(), driver = Driver()
 
-  // Each save moves to the other slots.
+  // Each save moves to the record's other half, and the interval's other slot.
   if each(false, true) {
     with Bus = edit chip { driver.set_repeating_alarm(today("00:15"), :seconds(900)) }
   }
