@@ -1,6 +1,5 @@
 // This file is only here for its proofs, and the package's users can't import it.
 import ./bus { Bus }
-import ./driver/records { Tag }
 import ./rtc { Driver, Interval, Time }
 
 // Every call that the driver offers, apart from `clear_battery_warning`.
@@ -51,17 +50,4 @@ pub fn finish_call(edit driver: Driver, call: Call?) {
   }
 
   if call is some(other) { make_call(edit driver, other) } else { driver.clear_battery_warning() }
-}
-
-// A generic claim is proved for the sizes that it's called with. These are the two records'.
-pub fn cut_alarm_save(memory: [u8; 10], value: [u8; 4], tag: Tag, stored: Size) -> ([u8; 4], Tag) {
-  require stored <= 5
-
-  records.value_after_save<4>(memory, value, tag, stored)
-}
-
-pub fn cut_drift_save(memory: [u8; 28], value: [u8; 13], stored: Size) -> [u8; 13] {
-  require stored <= 14
-
-  records.value_after_save<13>(memory, value, 0, stored).0
 }

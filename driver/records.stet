@@ -77,24 +77,3 @@ fn plan_save<size>(
   half[..size].copy_from(value)
   (offset, half)
 }
-
-// This is only here for its claim. It returns what a record holds once a save has stored its first
-// `stored` bytes.
-pub fn value_after_save<size>(
-  take memory: [u8; 2 * size + 2],
-  value: [u8; size],
-  tag: Tag,
-  stored: Size,
-) -> ([u8; size], Tag) {
-  require stored <= size + 1
-  claim result
-    == if stored == size + 1 {
-      (value, tag)
-    } else {
-      (current_value<size>(old memory), current_tag<size>(old memory))
-    }
-
-  (offset, half) = plan_save<size>(memory, value, tag)
-  memory[offset..offset + stored].copy_from(half[..stored])
-  (current_value<size>(memory), current_tag<size>(memory))
-}

@@ -176,9 +176,9 @@ pub type AnyChip {
   // How far writes to the time registers have moved the clock forward in all.
   pub readonly moved: Int = 0,
 
-  // What the last transfer did.
+  // When the last read took its bytes, and how many the last write stored.
   pub readonly instants: [Time; 7] = [last_time; 7],
-  stored: Size = 0,
+  pub readonly stored: Size = 0,
 }
   claim may_pass(@before_reads, @state)
 
