@@ -2,7 +2,7 @@
 
 pub module
 
-// The stronger `must not panic` would bind the caller's bus too, so proved.stet claims that
+// The stronger `must not panic` would bind the caller's bus too, so proved/calls.stet claims that
 // instead.
 must only panic explicitly
 
