@@ -159,7 +159,7 @@ fn write_trim(estimate: Estimate?) {
   write_registers(trim_register, [u8.wrap(trim_for(estimate))])
 }
 
-fn finish_change(time: Time, suspended: Time?) {
+inline fn finish_change(time: Time, suspended: Time?) {
   clock.write_time(time)
   release()
   alarms.resume(suspended, time)
