@@ -1,262 +1,224 @@
 # rtc
-A driver for a battery-backed calendar clock, as a Stet package. It reads untorn dates from ticking
-decimal registers, learns the crystal's drift and trims it away, and reaches one-off and repeating
-alarms up to the year 2099 with hardware that only sees one day ahead. The chip is invented, and
-DATASHEET.md describes it.
+This Stet package drives a battery-backed clock chip, which keeps the date while a product is switched
+off. It reads the time without tearing it at a tick, learns how fast the chip's crystal runs and trims
+that away, and wakes the product for alarms up to the year 2099. The chip is invented. DATASHEET.md
+describes it, and the package comes with a simulator of it.
 
-## Using it
-Add the package with `stet add DIR acme/rtc`. This program runs on the simulated chip. For a real one,
-provide the two operations of `Bus` (bus.stet) instead, within the limits below.
+## A first program
+In a new folder, make a package.stet with the line `stet 2`, and run `stet add DIR acme/rtc`, where
+DIR is this package's folder. Then save this program as main.stet, and run it with `stet run
+main.stet`.
 
 ```stet
 import acme/rtc
 import acme/rtc/bus { Bus }
 import acme/rtc/simulator { Chip }
 
+const start: rtc.Time = 1_800_000_000  // Unix time, in whole seconds.
+const day = 86_400
+
 fn main() {
-  var chip = Chip(), driver = rtc.Driver()
+  // This crystal is 50,000 parts per billion (ppb) fast, so it gains over 4 seconds a day.
+  var chip = Chip(crystal_error: 50_000), driver = rtc.Driver()
+
+  // Correct the clock whenever you have the true time, as from NTP or GPS.
+  for days in [0, 1, 3, 31] {
+    chip.pass(24h * days - chip.elapsed)
+    correction = with Bus = edit chip { driver.correct(start + days * day) }
+    Console.print("day {days}: {correction.lesson.name}")
+    if correction.drift_ppb is some(ppb) { Console.print("the crystal is {ppb} ppb fast") }
+  }
+
   with Bus = edit chip {
-    _ = driver.correct(1_800_000_000)  // Unix time, from NTP or GPS.
     reading = driver.now()
     if reading.battery_failed { Console.print("check the backup battery") }
     if reading.lost_time { Console.print("the time may be wrong") }
-    driver.set_alarm(reading.time + 400 * 86_400)
+    driver.set_alarm(start + 100 * day)
   }
 
   // Poll whenever the chip's wake line is on. The product can be switched off in between.
   while chip.sleep_until_woken() {
     state = with Bus = edit chip { driver.poll_alarm() }
-    if state is :fired(at) { Console.print("the alarm for {at} fired") }
+    if state is :fired(at) { Console.print("the alarm for day {(at - start) / day} fired") }
   }
 }
 ```
 
-| Call | What it does | Transfers |
+It prints:
+
+```text
+day 0: lost_time
+day 1: started
+day 3: measuring
+day 31: learned
+the crystal is 49768 ppb fast
+check the backup battery
+the alarm for day 100 fired
+```
+
+demo/main.stet is a longer example, which you can run with `stet run demo/main.stet`.
+
+## The calls
+| Call | What it does | Usual transfers |
 |-|-|-|
-| `now()` | Returns the time and two warnings | 1, or 2 if the minute changes |
-| `correct(time)` | Sets the time from a source that's right to the second, and learns the drift | 2 to 10, or up to 12 with an alarm |
-| `set_time(time)` | Sets the time from a rough source, and keeps measuring the drift | 8, or 10 with an alarm. One more if the clock was left half set |
+| `now()` | Returns the time and two warnings | 1 |
+| `correct(time)` | Sets the time from an exact source, and learns the drift | 9, or 10 on a stopped clock, or 2 if there's nothing to change |
+| `set_time(time)` | Sets the time from a rough source, such as a person | 8, or 9 on a half-set clock |
 | `set_alarm(at)` | Sets a one-off alarm, in place of any other | 6 |
 | `set_repeating_alarm(first, interval)` | Sets a repeating alarm, in place of any other | 7 |
 | `cancel_alarm()` | Removes either kind | 3 |
-| `poll_alarm()` | Returns `:idle`, `:waiting(at)`, `:fired(at)` or `:fired_repeating(at, missed)`, and arms the next wake-up | 2 to 6. With a repeating alarm, 4 or 7 if it's waiting, and 9 if it fires |
+| `poll_alarm()` | Returns `:idle`, `:waiting(at)`, `:fired(at)` or `:fired_repeating(at, missed)`, and arms the next wake | 2 to 6. With a repeating alarm, 4 or 7, or 9 if it fires |
 | `clear_battery_warning()` | Ends the battery warning | 1 |
 
-The counts are the usual ones. Check a time from outside with `rtc.Time.of(seconds)`. Every call can
-fail with a `Problem`, and can then be made again, with a fresh time if it's `correct`. After
-`not_set`, set the time before you poll again, since a pending alarm keeps the wake line on until then.
-The alarm and the drift are kept in the chip, so they survive a restart. demo/main.stet is a longer
-example: `stet build demo/main.stet -o tmp/demo`.
+An alarm adds two transfers to a change of time. A change of minute can add one to `now`, `correct`, a
+poll or the setting of an alarm, so a correction can take 13.
 
-## Repeating alarms
-This logger wakes every 15 minutes, and never has to set its alarm again.
+Times run from 2000 to 2099, and `rtc.Time.of(seconds)` checks one from outside. The `lost_time`
+warning means that the clock has stopped since it was last set. The `battery_failed` warning lasts
+until you clear it. A new chip gives both. The alarm, the trim and the drift are kept in the chip, so
+they survive a restart, but not a battery that dies while the product is off.
 
-```stet
-import acme/rtc
-import acme/rtc/bus { Bus }
-import acme/rtc/simulator { Chip }
+Any call can fail with a `Problem`. It may have taken effect, and you can make it again, with a fresh
+time if it's `correct`. A change of time that fails can leave the clock *half set*, and calls that
+need the time then fail with `not_set`. Set it before you poll again, since a pending alarm keeps the
+product awake until you do, or cancel it.
 
-fn main() {
-  var chip = Chip(), driver = rtc.Driver()
-  with Bus = edit chip {
-    driver.set_time(1_800_000_000)
-    driver.set_repeating_alarm(1_800_000_900, :seconds(900))
-  }
+## Learning the drift
+A *measurement* adds up the clock's errors from one correction to a later one. Every correction sets
+the time, and reports one of five lessons.
 
-  while chip.elapsed < 1h and chip.sleep_until_woken() {
-    state = with Bus = edit chip { driver.poll_alarm() }
-    if state is :fired_repeating(at, missed) {
-      if missed > 0 { Console.print("{missed} samples are missing") }
-      Console.print("the sample for {at}")
-    }
-  }
-}
-```
+| Lesson | What it means |
+|-|-|
+| `lost_time` | The clock had stopped or was half set. Any measurement ends, and none starts. |
+| `started` | There was no measurement, so one starts now, however large the error. |
+| `measuring` | The error was counted, but the measurement is under four days long. |
+| `learned` | The measurement reached four days. The estimate and the trim are updated, and the next one starts. |
+| `implausible` | The error is beyond 200 parts per million (ppm) plus two seconds, or the time is from before the measurement. That ends, and none starts. |
 
-The interval is `:seconds(n)`, from 1 to 31,622,400 (366 days), or `:months(n)`, from 1 to 12. Any
-other fails with `BadInterval`, and changes nothing. Months keep the first time's day and time of day,
-in UTC, and one that's too short uses its last day. So to read a meter on the last day of each month,
-start on a 31st.
+Only `learned` changes the estimate. **A new chip counts as stopped, so its first correction starts no
+measurement.** Correct it again straight away to start one. The trim reaches from -128 to 127 ppm.
 
-A late poll fires once, for the latest occurrence that's due, and `missed` counts the due ones before
-it. It never shifts the later ones. After the last occurrence of 2099, there's no alarm.
+**The driver can't notice every wrong time,** so give a doubtful one to `set_time`. One that looks
+like drift is learned from, and so is one that starts a measurement. A bad estimate takes years to
+fade, and no call forgets it. The past counts for up to a year against each new measurement, so
+halving the error takes about nine months. If a perfect crystal is corrected to an hour behind after a
+year, that's learned as 114 ppm, and it takes 40 true monthly corrections to get within 6 ppm.
 
-**A wrong time that's far ahead silences the alarm, once it's polled.** Every occurrence up to that
-time then fires or counts as missed, and setting the clock back doesn't bring them again. So nothing
-fires until the clock really gets there. Setting the alarm again cures that.
+A measurement carries on through `set_time`. The next correction reports the setting's error, but its
+lesson and its estimate are as if there had been no setting. **The limit is 3,600 seconds,** on how
+far settings and corrections have moved the clock since the measurement began, with forward and back
+canceling out. A setting that leaves the total beyond that ends the measurement, and one that fails
+may too.
 
-## Setting the time by hand
-A measurement of drift carries on through `set_time`, since the driver allows for how far it moves the
-clock. The next correction reports how far the clock is out by then, with the setting's error in it.
-But its lesson and its estimate are what they would have been without the setting.
+## Alarms
+The chip only sees a day ahead, so a distant alarm wakes the product once a day, at its time of day.
 
-**The limit is 3,600 seconds.** Add up how far settings and corrections have moved the clock since the
-measurement began, with forward and back canceling out. A setting that leaves that total beyond 3,600
-seconds either way ends the measurement, and the next correction starts another. A setting that fails
-may end it too. The estimate and the trim are kept.
+A repeating alarm's interval is `:seconds(n)`, from 1 to 31,622,400 (366 days), or `:months(n)`, from
+1 to 12. Any other fails with `BadInterval`. Months keep the first time's day and time of day, in UTC,
+and one that's too short uses its last day. A late poll fires once, for the latest occurrence that's
+due, and `missed` counts the due ones before it. After the last occurrence of 2099, there's no alarm.
 
-## Wrong times
-If no crystal could explain a correction's error, it's reported as `implausible`. It still sets the
-clock, but it ends the measurement of drift and starts none. The next correction does that.
-
-**The driver can't notice every wrong time.** One that looks like drift can't be told from a right
-one, so it's learned from. Nor can the driver judge the time that starts a measurement, which includes
-the one after an implausible time. Either can leave a bad trim, so a doubtful source belongs with
-`set_time`.
-
-**A bad estimate takes years to fade,** and no call forgets it. The past counts for up to a year against
-each new measurement, so a month of true time may take away only 8% of the error, and halving it takes
-about nine months. Say that a crystal is perfect, and a year into a measurement, one correction is an
-hour behind. That's learned as 114 ppm, and the trim then loses the clock about 5 minutes a month. With
-a true correction every 30 days, the first says `implausible` and the second `started`. The estimate is
-105 ppm after the third, 52 after the 12th and 20 after the 24th. It's only within 6 ppm after the 40th,
-which is over three years on.
+**A wrong time that's far ahead silences a repeating alarm, once it's polled,** since setting the
+clock back doesn't bring occurrences again. Set the alarm again to cure that.
 
 ## Providing a real bus
-**The operations of `Bus` may not wait.** The compiler refuses a provider that sleeps, runs a program
-such as `i2ctransfer`, reads a pipe or a file, or calls any operation that's declared with `within`.
-One that calls into firmware through a port with no `within` is accepted, and blocks its core until
-the transfer is over.
-
-A core only switches tasks at a wait, so this is what keeps its other tasks from getting between the
-transfers of a call. It doesn't keep other cores or programs out, and the driver has no lock. So use
-one `Driver` for a chip, from one core, and let nothing else write to the chip.
+For a real chip, provide the two operations of `Bus` (bus.stet). **They may not wait.** The compiler
+refuses a provider that sleeps, runs a program, reads a file or calls an operation that has a
+`within`. That keeps a core's other tasks from getting between a call's transfers, but there's no
+lock. So use one `Driver` for a chip, from one core, and let nothing else write to the chip.
 
 ### Speed
-Setting or correcting the time holds the clock for up to 6 transfers, with 29 bytes in all. **The limit
-is that those take 999 ms or less,** counting any gaps between them:
+The chip fails a transfer that lasts over a second, and the longest has 28 bytes. A change of time
+also holds the clock still, and loses no tick as long as this is true, counting any gaps as overhead:
 
     6 × (overhead of a transfer) + 29 × (time for a byte) ≤ 999 ms
 
-So a bus with no pauses is within it if its bytes take up to 34 ms each, or if its transfers take up to
-166 ms each. Then a change of time loses no tick and leaves `lost_time` off, whether the clock was
-healthy, new, stopped or half set.
+That allows 34 ms a byte, or 166 ms a transfer. Beyond it, the call still succeeds, but can lose
+ticks. The clock is then slow and `lost_time` is on, so if that happens every time, nothing is ever
+learned.
 
-Beyond the limit, the call still succeeds, but it can lose ticks. The clock is then slow by that many
-seconds, and `lost_time` is on, so the measurement of drift ends. The slower the bus, the more often
-that happens, and if it happens every time, nothing is ever learned. The chip also fails any transfer
-that lasts over a second, and the longest has 28 bytes.
-
-**A slow bus can leave the clock late with no warning, even within the limit.** The time that you give
-takes effect partway through the call, so the clock is late by however long the call took to get there.
-That's on top of the fraction of a second that the chip keeps, which can be up to a second either way.
+**Even within the limit, a slow bus leaves the clock late with no warning,** since the time takes
+effect partway through the call. The chip also keeps its fraction of a second, which adds up to a
+second either way.
 
 | Call | The time takes effect | At 30 ms a byte | At 150 ms a transfer |
 |-|-|-|-|
 | `correct` | At the first byte that it reads | 0.03 s late | Up to 0.15 s late |
 | `set_time`, or `correct` on a half-set clock | At the hold, after up to 5 transfers and 52 bytes | Up to 1.56 s late | Up to 0.75 s late |
 
-So at 30 ms a byte, a setting or a half-set clock can be two whole seconds late, and up to 2.56 seconds
-behind with the fraction.
-
 ### Pauses
-A correction's error is the clock's error when the call first reads it. A pause before that read is
-taken for drift, so make the call as soon as you have the time.
+A pause before the time takes effect leaves the clock slow with no warning. If `correct` has yet to
+read the clock, the pause is also taken for drift, so call it as soon as you have the time. A later
+pause before the hold costs nothing, except as below, and one inside it counts toward the limit on
+speed. But ticks that are lost just as the hold begins raise no warning on a stopped or half-set
+clock, or in a setting with no measurement.
 
-If the minute changes during that read, the call reads again. **The limit on a pause between those
-two reads is 57 seconds.** Within it, the pause neither counts as drift nor leaves the clock slow.
-Beyond it, a change of minute can go by unseen. Each one that does adds 60 seconds to the error, which
-may be learned as drift, and leaves the clock a minute slow with no warning.
+If the minute changes during a correction's read, it reads again. **The limit on a pause between those
+two reads is 57 seconds.** Beyond it, each change of minute that goes by unseen adds 60 seconds to the
+error, which may be learned, and leaves the clock a minute slow with no warning.
 
 ## What's proved
-### Through a product's life
-The proofs in proved/ run the real driver on any chip that keeps to the datasheet. They hold after
-any history of calls, waits, restarts, stops and transfers that fail partway.
-- **The time** that `now` returns is one that the chip held during the call, and never a half-set one.
-- **An alarm never fires early,** by the chip's clock. Once it's due, the next poll that gets through
-  fires it.
-- **A one-off alarm fires at most once,** and stays pending until it fires, is replaced or canceled,
-  or is lost as described below.
-- **A repeating alarm keeps to its schedule** until it's replaced or canceled, or 2099 ends. Its
-  occurrences are always the first time and each whole number of intervals after it.
-- **No occurrence fires twice, or both fires and is counted as missed.** A poll fires the latest that's
-  due, and counts the other due ones as missed.
-- **A firing can be lost in just one way,** for either kind of alarm: a poll fails or loses power while
-  it's due, and the product restarts before another gets through. NOTES.md says why.
-- **An alarm is never left half changed.** If setting one fails, the old or the new is left whole. If a
-  cancel fails, it's whole or gone. An interval is refused only if it's out of range, and then nothing
-  changes.
-- **A sleeping product is woken in time.** The wake line is on whenever an alarm is due. It's also on if
-  an alarm is pending on a half-set clock, which would never reach it.
-- **The chip is armed for the alarm's own time of day,** whenever an alarm is pending and the wake line
-  is off. The one exception is after a failed poll of a repeating alarm. That lasts, even through a
-  restart, until a poll, a cancel or the setting of an alarm gets through.
-- **The product isn't woken for nothing,** though a call that fails can leave the wake line on until a
-  poll gets through.
-  - On a new chip, after a cancel, or after a poll that says `:idle`, the line stays off until an alarm
-    is set.
-  - Setting an alarm, or a poll that says `:waiting`, leaves it off, unless the alarm is due or its time
-    of day has just come.
-  - Changing the time doesn't leave it newly forced on, unless an alarm is then due, or there's an alarm
-    and the change failed. After a failed poll, the alarm that a restart would leave counts too.
-- **A stop is never measured.** No measurement outlasts a stop or starts during one, and the estimate
-  only changes when a correction ends a measurement.
-- **A correction that says `implausible` is never measured.** It keeps the estimate and the trim, and
-  ends the measurement. The next correction can start one even if it's just as wrong, and so can the
-  retry of an implausible correction that failed.
-- **A time that's set by hand is never measured.** `set_time` starts no measurement. If one carries on,
-  even through a setting that fails, the clock's move is allowed for exactly. So the next correction
-  learns what it would have without the setting.
-- **A setting that passes the 3,600-second limit ends the measurement.** One that succeeds within the
-  limit keeps it, unless it finds the clock stopped or half set. That it's right about those two is only
-  tested. A stop during the call, or a pause on the bus that costs a tick, also ends the measurement.
-- **What's learned is kept.** A correction that succeeds has saved the drift that it reports, and
-  `set_time` keeps the estimate even if it fails. Unless the clock is half set, the trim is the one that
-  best cancels the estimate, and `set_time` leaves it alone.
-- **A save that's cut short damages nothing.** The saved alarm or drift reads back as the old value or
-  the new, and saving one never touches the other.
+`stet prove --thorough` checks the proofs, and proved/README.md is a guide to them. They assume that
+the chip keeps to the datasheet, began as a new one, and has had one `Driver` and one call at a time.
+These hold after any history of calls, waits, restarts, stops and failed transfers, until a battery
+dies while the product is off.
+- **The time** that `now` returns is one that the chip held during the call, never torn or half set.
+- **An alarm never fires early,** by the chip's clock, and the next poll that gets through fires one
+  that's due. No alarm or occurrence fires twice, or both fires and is counted as missed.
+- **An alarm keeps to its schedule** until it's over, replaced or canceled. A firing is only lost if a
+  poll fails or loses power while it's due, and the product restarts before another gets through.
+- **An alarm is never left half changed.** A call that fails leaves the old one or the new, or after a
+  cancel, none. An interval is refused just if it's out of range, and then nothing changes.
+- **The wake line is on whenever an alarm is due,** or is pending on a half-set clock. While it's off,
+  the chip is armed for a pending alarm's time of day, unless a poll of a repeating one has failed and
+  none of the alarm's calls has got through since.
+- **The product isn't woken for nothing,** though a call that fails can leave the line on until a poll
+  gets through. On a new chip, or after a cancel or an `:idle` poll, the line stays off until an alarm
+  is set. Setting one, or a `:waiting` poll, leaves it off unless the alarm is due or its time of day
+  has just come. A change of time that succeeds only leaves it newly forced on if an alarm is then
+  due. After a failed poll, the alarm that a restart would leave counts too.
+- **A stop is never measured,** and the estimate only changes when a correction ends a measurement.
+- **A correction that says `implausible` is never measured,** and keeps the estimate and the trim. If
+  it fails instead, its retry can start a measurement from the same wrong time.
+- **A setting is never measured.** It starts no measurement and keeps the estimate, and the clock's
+  move is allowed for exactly. One that succeeds only ends a measurement past the limit, or if it
+  finds the clock stopped or half set, or if there's a stop or a lost tick during the call.
+- **What's learned is kept.** A correction that succeeds has saved the drift that it reports. Unless
+  the clock is half set, the trim is the one that best cancels the estimate, and `set_time` leaves it
+  alone.
 
-These proofs stop at what they assume:
-- The chip behaves as proved/datasheet.stet says, which is DATASHEET.md written as claims.
-- The chip began as a new one, and only one `Driver` at a time has written to it, a call at a time.
-- A battery that dies while the product is off ends the history, and takes the alarm with it.
-
-The proofs don't say that a call on a working bus succeeds. That's only tested.
-
-### Of one call
-- The date is never torn, wherever the ticks fall, and its warnings are the chip's own flags. A working
-  chip's time is only turned down if it's half set, or if the minute changed during the read.
-- Seconds and digits convert back and forth exactly, and no other digits are accepted.
-- A correction's error is the clock's at the first byte that it reads, whether or not the minute
-  changes, as long as any later attempt to read begins within 60 seconds by the chip's clock.
-- A setting or a correction that succeeds has held the clock for at most 6 transfers and 29 bytes.
-- If the crystal is steady and each measurement is out by at most two seconds, the estimate is within
-  6 ppm.
-- An alarm that a driver from before repeating alarms has saved in full is read as a one-off, whatever
-  the chip held before. Once it's erased to fire, such a driver doesn't find it again.
-- Only `clear_battery_warning` clears the battery flag.
-- A transfer that fails is its call's last, so a power cut leaves the chip as a failure would.
-- No driver call panics or loops forever, as long as the bus doesn't.
+These are proved of a single call or calculation.
+- The warnings are the chip's own flags, and only `clear_battery_warning` clears the battery's.
+- A working chip's time is only refused if it's half set, or the minute changed during the read.
+  Seconds and digits convert back and forth exactly.
+- A correction's error is the clock's at the first byte that it reads, if any later read begins within
+  60 seconds by the chip's clock.
+- A change of time that succeeds has held the clock for at most 6 transfers and 29 bytes.
+- If the crystal is steady and each measurement is within two seconds, the estimate is within 6 ppm.
+- A save that's cut short leaves the old alarm or drift or the new, and never touches the other.
+- An alarm that a driver without repeating alarms has saved in full is read as a one-off. Once it's
+  erased to fire, such a driver doesn't find it again.
+- No call makes a transfer after one has failed. None panics or loops forever, unless the bus does.
 
 ## What's only tested
-These are tested on the simulated chip, with ticks, stops, delays and failures at any transfer. There's
-no real hardware to try.
-- That the proofs' assumptions allow what the simulator does.
-- That calls succeed on a working bus, and in the transfers that the table gives.
-- That a poll which fires the alarm turns the wake line off, unless the next occurrence is due or its
-  time of day has just come.
-- That the product is woken just once a day, apart from at an alarm's occurrences.
-- That a chip which an earlier version wrote keeps its alarm, its drift and its measurement.
-- That a pause of up to 57 seconds between a correction's two reads neither counts as drift nor leaves
-  the clock slow.
-- That a correction or a setting loses no ticks on a bus within the limit on speed, and how late it
-  leaves the clock.
-- That a chip which is set by hand goes on to learn exactly what its twin does without the settings, and
-  that corrections add the right amount to the total that the limit is on.
-- That setting or correcting the time stores exactly the right time. The proofs only say that it's no
-  earlier than the one given. A pause on the bus can leave it slow, and NOTES.md says when.
-- That a correction keeps measurements within two seconds, and so that the estimate ends up near the
-  crystal's real drift. This doesn't hold if the bus pauses before the correction first reads the
-  clock, or passes the limit on pauses.
-- That an implausible correction raises no warning, and that the next one says `started`, and not
-  `lost_time`, if the clock has kept running.
-- How old measurements are weighed against a new one, and which errors are implausible.
-- That `clear_battery_warning` ends the warning, and that `lost_time` ends when the time is set.
-- That just one of several tasks that poll together fires the alarm.
-- That the calendar agrees with std's, on every day of the century, and that monthly occurrences do
-  too. The proofs use the driver's own.
+`stet test --thorough --scripts` runs the tests. They use the simulator, with ticks, stops, pauses and
+failures at any transfer, since there's no real hardware. They check that:
+- The proofs' assumptions allow what the simulator does, and the calendar agrees with std's. The
+  proofs use the driver's own calendar.
+- Calls succeed on a working bus, in the table's transfers, and clear the warnings that they should.
+- A change of time stores exactly the right time, within the limits on speed and pauses. The proofs
+  only say that it's no earlier than the one given.
+- Corrections within those limits keep measurements within two seconds, and so find the real drift.
+- The right errors are called implausible, that raises no warning, and old measurements fade as
+  described.
+- A setting is right about whether the clock is stopped or half set, and about the corrections' share
+  of the total. A chip that's set by hand learns just what its twin does without that.
+- A poll that fires turns the wake line off, unless the next occurrence is due or its time of day has
+  just come. The product is otherwise woken just once a day.
+- Just one of several tasks that poll together fires the alarm.
+- A chip that an earlier version wrote (see FORMATS.md) keeps its alarm, its drift and its
+  measurement.
 
-## What's checked at run time
-A time, a status or a saved alarm that no working chip could hold fails with `garbled`, and so does a
-time that goes backward during a correction. A saved drift that's out of range is learned again.
-The records have no checksum, so damage that leaves a value in range isn't noticed.
+Damage is checked for at run time. A time, a status or an alarm that no working chip could hold fails
+with `garbled`, as does a time that goes backward during a correction. A drift that's out of range is
+learned again. There's no checksum, so damage that leaves a value in range isn't noticed.
