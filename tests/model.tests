@@ -1,5 +1,5 @@
-// Runs the driver through a product's life, with mishaps at any transfer, and checks each rule in
-// NOTES.md against a model that's written from those rules.
+// Runs the driver through a product's life, with mishaps at any transfer, and checks the rules in
+// NOTES.md and README.md against a model that's written from them.
 
 import random
 import ../bus { Bus }
