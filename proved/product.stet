@@ -410,7 +410,7 @@ pub fn Product.set_time(edit self, time: Time) {
   }
 
   claim if succeeds { time <= @chip.state.time and not @chip.state.is_held }
-  claim never fails :garbled | :not_set by { cases (old self).has_unreported_repeating() }
+  claim never fails :garbled | :not_set
 
   // These calls are too large for a proof to open them unless it's asked to.
   proof {
@@ -460,7 +460,7 @@ pub fn Product.correct(edit self, reference: Time) -> Correction {
 
   claim if succeeds { result.drift_ppb == @saved_drift().estimate?.ppb }
   claim if succeeds { reference <= @chip.state.time and not @chip.state.is_held }
-  claim never fails :garbled by { cases (old self).has_unreported_repeating() }
+  claim never fails :garbled
   claim never fails :not_set
 
   // These calls are too large for a proof to open them unless it's asked to.
