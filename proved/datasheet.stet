@@ -166,7 +166,7 @@ pub type AnyChip {
   pub readonly state: State,
 
   // A loop in the driver can't have an invariant about the chip. This field and the claim below
-  // stand in for one, since the driver's only loop just reads.
+  // stand in for one, since the driver's loops only read.
   pub readonly before_reads: State,
 
   // How many writes have cleared the stopped flag. Each may have hidden a stop, and nothing else
